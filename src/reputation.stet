@@ -1,0 +1,46 @@
+// What one node remembers of one neighbor's behavior, and the score that comes of it.
+import ./tuning { Amount, FadePercent, Points, Tuning }
+
+pub data Reputation {
+  credit: Amount = 0,   // for first deliveries
+  missed: Amount = 0,   // for missed duties
+  invalid: Amount = 0,  // for invalid messages
+}
+
+pub fn Reputation.score(self) -> Points {
+  claim result.units == @credit.units - @missed.units - @invalid.units
+
+  @credit - @missed - @invalid
+}
+
+pub fn Reputation.is_negative(self) -> Bool {
+  claim result == (@missed.units + @invalid.units > @credit.units)
+
+  @score() < 0
+}
+
+pub fn Reputation.reward_first(edit self, tuning: Tuning) {
+  @credit = min(@credit + tuning.first_credit, tuning.credit_cap)
+}
+
+pub fn Reputation.penalize_missed(edit self, duties: Size, tuning: Tuning) {
+  @missed += tuning.missed_penalty * duties
+}
+
+pub fn Reputation.penalize_invalid(edit self, tuning: Tuning) { @invalid += tuning.invalid_penalty }
+
+pub fn Reputation.fade(edit self, percent: FadePercent) {
+  @credit = faded(@credit, percent)
+  @missed = faded(@missed, percent)
+  @invalid = faded(@invalid, percent)
+}
+
+fn faded(amount: Amount, percent: FadePercent) -> Amount {
+  // It loses the given share, and less than a hundredth of a point more.
+  claim result.units * 100 <= amount.units * (100 - percent) < (result.units + 1) * 100
+
+  // Rounding down means that every penalty reaches zero in the end.
+  claim if percent > 0 and amount > 0 { result < amount }
+
+  amount.mul_div(100 - percent, 100, :floor) else never
+}

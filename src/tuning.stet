@@ -1,0 +1,25 @@
+// The numbers that every node in a run goes by.
+
+pub type Points = Decimal(2)
+
+// A credit or a penalty. Only a score, which is their difference, can be negative.
+pub type Amount = Points where it >= 0
+
+// At 100%, a penalty would be gone before any heartbeat could act on it.
+pub type FadePercent = Int where 0 <= it <= 99
+
+pub type Period = Duration where it > 0s
+
+pub data Tuning {
+  mesh_size: Size = 4,  // A node invites partners until it has this many for a topic.
+  mesh_max: Size = 6,   // With more than this, it trims back to mesh_size.
+  mesh_own: Size = 2,   // This many places are kept for neighbors that it dialed.
+  heartbeat: Period = 1s,
+  deadline: Period = 500ms,  // How long a partner has to do a duty.
+  wait: Period = 10s,        // How long two nodes stay apart after a dismissal or a refusal.
+  fade: FadePercent = 5,     // How much of each credit and penalty goes at a heartbeat.
+  first_credit: Amount = 1,
+  credit_cap: Amount = 10,  // Without a cap, a long good record would pay for a long bad one.
+  missed_penalty: Amount = 2,
+  invalid_penalty: Amount = 20,
+}
