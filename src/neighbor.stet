@@ -1,0 +1,124 @@
+// All that a node knows about one neighbor. The record outlives the connection, and only this
+// module can change it. Times are counted from the start of the run.
+import ./ids { MessageId, Topic }
+import ./reputation { Reputation }
+import ./tuning { Tuning }
+
+pub data Connection {
+  is_dialed: Bool,     // This node chose the neighbor, and not the other way around.
+  topics: Set<Topic>,  // what the neighbor subscribes to
+}
+
+pub type Neighbor {
+  pub readonly connection: Connection? = none,
+  pub readonly reputation: Reputation = Reputation {},
+  pub readonly first_deliveries: Size = 0,  // Unlike the credit for them, this doesn't fade.
+  pub readonly partner_since: Map<Topic, Duration> = Map(),
+  pub readonly waits_until: Map<Topic, Duration> = Map(),
+  pub readonly duties: Map<MessageId, Duration> = Map(),  // the deadline of each
+}
+  // Nothing shortens a waiting period.
+  claim every method { keeps_waits(old self, self) }
+
+  // Only time makes a penalty smaller.
+  claim every method except [age] { keeps_penalties(old self, self) }
+
+  // Nobody becomes a partner with a negative score, or during a waiting period.
+  claim every method { admits_fairly(old self, self) }
+
+pub spec fn keeps_waits(before: Neighbor, after: Neighbor) -> Bool {
+  every topic, until in before.waits_until {
+    after.waits_until.get(topic) is some(later) and later >= until
+  }
+}
+
+pub spec fn keeps_penalties(before: Neighbor, after: Neighbor) -> Bool {
+  after.reputation.missed >= before.reputation.missed
+    and after.reputation.invalid >= before.reputation.invalid
+}
+
+pub spec fn admits_fairly(before: Neighbor, after: Neighbor) -> Bool {
+  every topic, since in after.partner_since {
+    before.partner_since.get(topic) == since or is_in_good_standing(after, topic, since)
+  }
+}
+
+// Its penalties don't outweigh its credit, and any waiting period is over.
+pub spec fn is_in_good_standing(neighbor: Neighbor, topic: Topic, now: Duration) -> Bool {
+  record = neighbor.reputation
+  record.missed.units + record.invalid.units <= record.credit.units
+    and (neighbor.waits_until.get(topic) else now) <= now
+}
+
+// Why a neighbor can't become a partner.
+pub table Refusal | text: Str {
+  not_subscribed  | "not subscribed"
+  negative_score  | "negative score"
+  waiting         | "waiting period"
+  mesh_full       | "mesh full"
+}
+
+pub fn Neighbor.new() -> Neighbor { Neighbor {} }
+
+pub fn Neighbor.is_partner(self, topic: Topic) -> Bool { @partner_since.has(topic) }
+
+pub fn Neighbor.is_dialed(self) -> Bool { @connection?.is_dialed else false }
+
+pub fn Neighbor.connect(edit self, take connection: Connection) { @connection = connection }
+
+// Its duties still stand, or it could escape them by reconnecting before each deadline.
+pub fn Neighbor.disconnect(edit self) {
+  @connection = none
+  @partner_since.clear()
+}
+
+pub fn Neighbor.refusal(self, topic: Topic, now: Duration) -> Refusal? {
+  claim (result is none)
+    == (is_in_good_standing(self, topic, now)
+      and @connection is some(connection)
+      and connection.topics.has(topic))
+
+  if not (@connection is some(connection) and connection.topics.has(topic)) {
+    return :not_subscribed
+  }
+
+  if @reputation.is_negative() { return :negative_score }
+  if @waits_until.get(topic) is some(until) and now < until { return :waiting }
+  none
+}
+
+pub fn Neighbor.admit(edit self, topic: Topic, now: Duration) {
+  proved require is_in_good_standing(self, topic, now)
+
+  @partner_since[topic] = now
+}
+
+// Takes it out of the topic's mesh, if it's there, and keeps it out until the given time at least.
+pub fn Neighbor.keep_out(edit self, topic: Topic, until: Duration) {
+  claim not @partner_since.has(topic)
+  claim @waits_until.get(topic) is some(end) and end >= until
+
+  @partner_since.swap_remove(topic)
+  @waits_until[topic] = max(until, @waits_until.get(topic) else until)
+}
+
+pub fn Neighbor.reward_first(edit self, tuning: Tuning) {
+  @first_deliveries += 1
+  @reputation.reward_first(tuning)
+}
+
+pub fn Neighbor.penalize_invalid(edit self, tuning: Tuning) { @reputation.penalize_invalid(tuning) }
+
+pub fn Neighbor.assign_duty(edit self, id: MessageId, deadline: Duration) { @duties[id] = deadline }
+
+// A late answer leaves the duty in place, for the next heartbeat to count as missed.
+pub fn Neighbor.answer_duty(edit self, id: MessageId, now: Duration) {
+  if @duties.get(id) is some(deadline) and now <= deadline { @duties.swap_remove(id) }
+}
+
+// Lets one heartbeat pass: old behavior fades, and then overdue duties count as missed.
+pub fn Neighbor.age(edit self, now: Duration, tuning: Tuning) {
+  @reputation.fade(tuning.fade)
+  @reputation.penalize_missed(@duties.count((_, deadline) => deadline < now), tuning)
+  @duties.retain((_, deadline) => deadline >= now)
+}
