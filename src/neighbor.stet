@@ -39,15 +39,17 @@ pub spec fn keeps_penalties(before: Neighbor, after: Neighbor) -> Bool {
 
 pub spec fn admits_fairly(before: Neighbor, after: Neighbor) -> Bool {
   every topic, since in after.partner_since {
-    before.partner_since.get(topic) == since or is_in_good_standing(after, topic, since)
+    before.partner_since.get(topic) == since
+      or (has_waited(before, topic, since) and not after.reputation.is_negative())
   }
 }
 
-// Its penalties don't outweigh its credit, and any waiting period is over.
+pub spec fn has_waited(neighbor: Neighbor, topic: Topic, now: Duration) -> Bool {
+  (neighbor.waits_until.get(topic) else now) <= now
+}
+
 pub spec fn is_in_good_standing(neighbor: Neighbor, topic: Topic, now: Duration) -> Bool {
-  record = neighbor.reputation
-  record.missed.units + record.invalid.units <= record.credit.units
-    and (neighbor.waits_until.get(topic) else now) <= now
+  has_waited(neighbor, topic, now) and not neighbor.reputation.is_negative()
 }
 
 // Why a neighbor can't become a partner.

@@ -16,7 +16,7 @@ pub fn Reputation.score(self) -> Points {
 pub fn Reputation.is_negative(self) -> Bool {
   claim result == (@missed.units + @invalid.units > @credit.units)
 
-  @score() < 0
+  @credit - @missed < @invalid
 }
 
 pub fn Reputation.reward_first(edit self, tuning: Tuning) {

@@ -1,0 +1,241 @@
+// The rules that one node follows. It has no clock and no network: each method is told what
+// happened and when, and returns what the node has to send.
+import random
+import ./ids { Peer, Topic }
+import ./neighbor {
+  Connection, Neighbor, Refusal, admits_fairly, has_waited, is_in_good_standing, keeps_penalties,
+  keeps_waits,
+}
+import ./reputation { Reputation }
+import ./selection { Candidate, count_dialed, select }
+import ./tuning { Points, Tuning }
+
+pub type Node {
+  tuning: Tuning,
+  pub readonly topics: Set<Topic>,
+  pub readonly neighbors: Map<Peer, Neighbor> = Map(),  // including those that have disconnected
+  rng: random.Rng,
+}
+  // No neighbor is forgotten, and nothing shortens a waiting period.
+  claim every method {
+    every peer, before in old @neighbors {
+      @neighbors.get(peer) is some(after) and keeps_waits(before, after)
+    }
+  }
+
+  // Only time makes a penalty smaller.
+  claim every method except [heartbeat] {
+    every peer, before in old @neighbors {
+      @neighbors.get(peer) is some(after) and keeps_penalties(before, after)
+    }
+  }
+
+  // Nobody becomes a partner with a negative score, or during a waiting period.
+  claim every method {
+    every peer, after in @neighbors {
+      if (old @neighbors).get(peer) is some(before) {
+        admits_fairly(before, after)
+      } else {
+        after.partner_since.is_empty()
+      }
+    }
+  }
+
+pub table Reason   | text: Str {
+  invalid_messages | "invalid messages"
+  missed_duties    | "missed duties"
+  surplus          | "mesh too large"
+}
+
+pub data Invitation { peer: Peer, topic: Topic, score: Points }
+
+pub data Dismissal {
+  peer: Peer,
+  topic: Topic,
+  reason: Reason,
+  reputation: Reputation,
+  waits_until: Duration,
+}
+
+// What a heartbeat changed. Each of these has to be sent to its peer, the invitations first.
+pub data Upkeep { invitations: List<Invitation> = [], dismissals: List<Dismissal> = [] }
+
+pub fn Node.new(tuning: Tuning, take topics: Set<Topic>, rng: random.Rng) -> Node {
+  Node { tuning, topics, rng }
+}
+
+pub fn Node.connect(edit self, peer: Peer, take connection: Connection) {
+  @neighbors.get_or_insert(peer, Neighbor()).connect(connection)
+}
+
+pub fn Node.disconnect(edit self, peer: Peer) { @neighbors[peer].disconnect() }
+
+pub fn Node.partners(self, topic: Topic) -> List<Candidate> {
+  @neighbors.filter_map((peer, neighbor) => {
+    if neighbor.is_partner(topic) { as_candidate(peer, neighbor) } else { none }
+  })
+}
+
+fn as_candidate(peer: Peer, neighbor: Neighbor) -> Candidate {
+  Candidate { peer, score: neighbor.reputation.score(), is_dialed: neighbor.is_dialed() }
+}
+
+// Accepts the invitation, or returns the reason for refusing it, which has to be sent back.
+pub fn Node.receive_invitation(edit self, from: Peer, topic: Topic, now: Duration) -> Refusal? {
+  claim (result is none) == @neighbors[from].is_partner(topic)
+
+  // Two nodes' invitations may cross.
+  if @neighbors[from].is_partner(topic) { return none }
+
+  refusal = @refusal(from, topic, now)
+  if refusal is none {
+    @neighbors[from].admit(topic, now)
+  } else {
+    // Both sides wait. If only one did, each could keep inviting the other during its wait.
+    @neighbors[from].keep_out(topic, now + @tuning.wait)
+  }
+
+  refusal
+}
+
+fn Node.refusal(self, peer: Peer, topic: Topic, now: Duration) -> Refusal? {
+  if not @topics.has(topic) { return :not_subscribed }
+
+  neighbor = @neighbors[peer]
+  if neighbor.refusal(topic, now) is some(refusal) { return refusal }
+  if @partners(topic).size >= @tuning.mesh_max and not neighbor.is_dialed() { return :mesh_full }
+  none
+}
+
+// The neighbor has dismissed this node, or refused its invitation.
+pub fn Node.receive_rejection(edit self, from: Peer, topic: Topic, now: Duration) {
+  @neighbors[from].keep_out(topic, now + @tuning.wait)
+}
+
+// Brings the scores up to date, and then mends each topic's mesh.
+pub fn Node.heartbeat(edit self, now: Duration) -> Upkeep {
+  // Nobody is invited with a negative score, or during a waiting period.
+  claim every invitation in result.invitations {
+    @neighbors.get(invitation.peer) is some(invited) and not invited.reputation.is_negative()
+  }
+
+  claim every invitation in result.invitations {
+    (old @neighbors).get(invitation.peer) is some(invited)
+      and has_waited(invited, invitation.topic, now)
+  }
+
+  for _, edit neighbor in @neighbors { neighbor.age(now, @tuning) }
+
+  spec aged = @neighbors
+  prove every peer, before in old @neighbors {
+    aged.get(peer) is some(after) and identical(after.waits_until, before.waits_until)
+  }
+
+  var upkeep = Upkeep {}
+  for topic in @topics.keys() {
+    invariant changes_only_meshes(aged, @neighbors)
+    invariant every invitation in upkeep.invitations { was_fair(invitation, aged, now) }
+
+    upkeep.dismissals.append(@dismiss_negative(topic, now))
+    prove changes_only_meshes(aged, @neighbors)
+
+    invitations = @fill(topic, now)
+    prove changes_only_meshes(aged, @neighbors)
+    prove every invitation in invitations { was_fair(invitation, aged, now) }
+    upkeep.invitations.append(invitations)
+
+    upkeep.dismissals.append(@trim(topic, now))
+  }
+
+  upkeep
+}
+
+fn Node.dismiss_negative(edit self, topic: Topic, now: Duration) -> List<Dismissal> {
+  claim changes_only_meshes(old @neighbors, @neighbors)
+
+  var dismissals = List<Dismissal>()
+  for partner in @partners(topic) {
+    invariant changes_only_meshes(old @neighbors, @neighbors)
+
+    if misconduct(@neighbors[partner.peer].reputation) is some(reason) {
+      dismissals.push(@dismiss(partner.peer, topic, reason, now))
+    }
+  }
+
+  dismissals
+}
+
+// Names the larger penalty behind a negative score.
+fn misconduct(reputation: Reputation) -> Reason? {
+  claim (result is not none) == reputation.is_negative()
+
+  // Nobody is accused of something that it didn't do.
+  claim if result == :invalid_messages { reputation.invalid > 0 }
+  claim if result == :missed_duties { reputation.missed > 0 }
+
+  if not reputation.is_negative() { return none }
+  if reputation.invalid >= reputation.missed { :invalid_messages } else { :missed_duties }
+}
+
+// An invited neighbor is a partner at once, and stays one unless it refuses.
+fn Node.fill(edit self, topic: Topic, now: Duration) -> List<Invitation> {
+  claim changes_only_meshes(old @neighbors, @neighbors)
+  claim every invitation in result { was_fair(invitation, old @neighbors, now) }
+
+  partners = @partners(topic)
+  places = max(@tuning.mesh_size - partners.size, 0)
+  reserved = max(@tuning.mesh_own - count_dialed(partners), 0)
+  candidates = @neighbors.filter_map((peer, neighbor) => {
+    is_eligible = not neighbor.is_partner(topic) and neighbor.refusal(topic, now) is none
+    if is_eligible { as_candidate(peer, neighbor) } else { none }
+  })
+
+  var invitations = List<Invitation>()
+  for chosen in select(candidates, places, reserved, edit @rng).chosen {
+    @neighbors[chosen.peer].admit(topic, now)
+    invitations.push(Invitation { peer: chosen.peer, topic, score: chosen.score })
+  }
+
+  invitations
+}
+
+fn Node.trim(edit self, topic: Topic, now: Duration) -> List<Dismissal> {
+  claim changes_only_meshes(old @neighbors, @neighbors)
+
+  partners = @partners(topic)
+  if partners.size <= @tuning.mesh_max { return [] }
+
+  var dismissals = List<Dismissal>()
+  for spare in select(partners, @tuning.mesh_size, @tuning.mesh_own, edit @rng).passed_over {
+    invariant changes_only_meshes(old @neighbors, @neighbors)
+
+    dismissals.push(@dismiss(spare.peer, topic, :surplus, now))
+  }
+
+  dismissals
+}
+
+fn Node.dismiss(edit self, peer: Peer, topic: Topic, reason: Reason, now: Duration) -> Dismissal {
+  claim changes_only_meshes(old @neighbors, @neighbors)
+
+  edit neighbor = @neighbors[peer]
+  neighbor.keep_out(topic, now + @tuning.wait)
+  waits_until = neighbor.waits_until[topic]
+  Dismissal { peer, topic, reason, reputation: neighbor.reputation, waits_until }
+}
+
+spec fn was_fair(invitation: Invitation, neighbors: Map<Peer, Neighbor>, now: Duration) -> Bool {
+  neighbors.get(invitation.peer) is some(invited)
+    and is_in_good_standing(invited, invitation.topic, now)
+}
+
+// The same neighbors have the same records, apart from fair admissions, removals and longer waits.
+spec fn changes_only_meshes(earlier: Map<Peer, Neighbor>, later: Map<Peer, Neighbor>) -> Bool {
+  every peer, _ in later { earlier.has(peer) } and every peer, before in earlier {
+    later.get(peer) is some(after)
+      and after.reputation == before.reputation
+      and after.first_deliveries == before.first_deliveries
+      and keeps_waits(before, after)
+      and admits_fairly(before, after)
+  }
+}
