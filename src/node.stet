@@ -1,7 +1,7 @@
 // The rules that one node follows. It has no clock and no network: each method is told what
 // happened and when, and returns what the node has to send.
 import random
-import ./ids { Peer, Topic }
+import ./ids { MessageId, Peer, Topic }
 import ./neighbor {
   Connection, Neighbor, Refusal, admits_fairly, has_waited, is_in_good_standing, keeps_penalties,
   keeps_waits,
@@ -14,6 +14,7 @@ pub type Node {
   tuning: Tuning,
   pub readonly topics: Set<Topic>,
   pub readonly neighbors: Map<Peer, Neighbor> = Map(),  // including those that have disconnected
+  pub readonly seen: Map<MessageId, Duration> = Map(),  // when each valid message first came
   rng: random.Rng,
 }
   // No neighbor is forgotten, and nothing shortens a waiting period.
@@ -40,6 +41,29 @@ pub type Node {
       }
     }
   }
+
+  // Credit is only earned in receive_message, which gives it for a message that hasn't been seen.
+  // Once one has been seen, it stays so.
+  claim every method except [receive_message] {
+    every peer, after in @neighbors { earns_nothing((old @neighbors).get(peer), after) }
+  }
+  claim every method {
+    every id, _ in old @seen { @seen.has(id) }
+  }
+
+spec fn earns_nothing(earlier: Neighbor?, after: Neighbor) -> Bool {
+  before = earlier else return after.first_deliveries == 0 and after.reputation.credit == 0
+  after.first_deliveries == before.first_deliveries
+    and after.reputation.credit <= before.reputation.credit
+}
+
+// `is_valid` stands for the check of a signature. Rubbish may carry the id of a real message.
+pub data Message { id: MessageId, topic: Topic, is_valid: Bool }
+
+pub type Reception =
+  | rubbish
+  | first(forward_to: List<Peer>)  // Deliver it, pass it on, and send the sender a receipt.
+  | duplicate(needs_receipt: Bool)
 
 pub table Reason   | text: Str {
   invalid_messages | "invalid messages"
@@ -78,6 +102,60 @@ pub fn Node.partners(self, topic: Topic) -> List<Candidate> {
 
 fn as_candidate(peer: Peer, neighbor: Neighbor) -> Candidate {
   Candidate { peer, score: neighbor.reputation.score(), is_dialed: neighbor.is_dialed() }
+}
+
+// Returns the partners to send one of the node's own messages to.
+pub fn Node.publish(edit self, id: MessageId, topic: Topic, now: Duration) -> List<Peer> {
+  // Nobody can earn credit by sending it back.
+  claim @seen.has(id)
+
+  @seen[id] = now
+  @partners(topic).map(partner => partner.peer)
+}
+
+pub fn Node.receive_message(edit self, from: Peer, message: Message, now: Duration) -> Reception {
+  // A message is delivered and passed on just when it's valid and new.
+  claim (result is :first(_)) == (message.is_valid and not (old @seen).has(message.id))
+
+  // A valid message is no longer new, but rubbish doesn't use up its id.
+  claim if message.is_valid { @seen.has(message.id) } else { identical(@seen, old @seen) }
+
+  // The first sender gets the credit, and nobody else gets any.
+  claim if result is :first(_) {
+    @neighbors[from].first_deliveries == (old @neighbors)[from].first_deliveries + 1
+  }
+
+  claim every peer, after in @neighbors {
+    (peer == from and result is :first(_)) or earns_nothing((old @neighbors).get(peer), after)
+  }
+
+  edit sender = @neighbors[from]
+  if not message.is_valid {
+    sender.penalize_invalid(@tuning)
+    return :rubbish
+  }
+
+  sender.answer_duty(message.id, now)
+  if @seen.get(message.id) is some(seen_at) {
+    // Whoever was a partner when the message came has been sent a copy or a receipt already.
+    was_partner = sender.partner_since.get(message.topic) is some(since) and since < seen_at
+    return :duplicate(not was_partner)
+  }
+
+  sender.reward_first(@tuning)
+  @seen[message.id] = now
+  :first(@partners(message.topic).map(partner => partner.peer).filter(peer => peer != from))
+}
+
+// A good copy of the message leaves for the partner at the given time, so the partner now owes a
+// copy or a receipt. This is a step of its own so that a node which drops, damages or delays its
+// copies doesn't blame its partners for that.
+pub fn Node.record_sent(edit self, to: Peer, id: MessageId, leaves_at: Duration) {
+  @neighbors[to].assign_duty(id, leaves_at + @tuning.deadline)
+}
+
+pub fn Node.receive_receipt(edit self, from: Peer, id: MessageId, now: Duration) {
+  @neighbors[from].answer_duty(id, now)
 }
 
 // Accepts the invitation, or returns the reason for refusing it, which has to be sent back.

@@ -68,3 +68,75 @@ test "a crowd that dials in can't keep out the neighbors that the node chose" (s
 expect misconduct(Reputation { credit: 4, missed: 2, invalid: 2 }) is none
 expect misconduct(Reputation { credit: 4, missed: 3, invalid: 2 }) == :missed_duties
 expect misconduct(Reputation { credit: 4, missed: 3, invalid: 3 }) == :invalid_messages
+
+fn valid(id: Int) -> Message { Message { id: MessageId(id), topic: news, is_valid: true } }
+fn rubbish(id: Int) -> Message { Message { ..valid(id), is_valid: false } }
+fn Node.score(self, peer: Int) -> Points { @neighbors[Peer(peer)].reputation.score() }
+
+test "the first of two copies that tie earns the credit, and goes on to the other partners" {
+  var node = node_with(4)
+  node.accept_all([0, 1, 2])
+  expect node.receive_message(Peer(1), valid(7), 1s) == :first([Peer(0), Peer(2)])
+  expect node.receive_message(Peer(0), valid(7), 1s) == :duplicate(false)
+  expect node.receive_message(Peer(1), valid(7), 2s) == :duplicate(false)
+  expect node.receive_message(Peer(3), valid(7), 1000h) == :duplicate(true)
+  expect List.filled_by(4, peer => node.score(peer)) == [0, 1, 0, 0]
+}
+
+test "a partner that joined after a message came is sent a receipt for it" {
+  var node = node_with(2)
+  _ = node.receive_message(Peer(0), valid(7), 1s)
+  expect node.receive_invitation(Peer(1), news, each(1s, 2s)) is none
+  expect node.receive_message(Peer(1), valid(7), 3s) == :duplicate(true)
+}
+
+test "nobody earns credit for a node's own message" {
+  var node = node_with(2)
+  node.accept_all([1])
+  expect node.publish(MessageId(7), news, 1s) == [Peer(1)]
+  expect node.receive_message(Peer(1), valid(7), 2s) is :duplicate(_)
+  expect node.score(1) == 0
+}
+
+test "rubbish doesn't keep out the real message, and its sender stays out after reconnecting" {
+  var node = node_with(2)
+  node.accept_all([0, 1])
+  expect node.receive_message(Peer(0), rubbish(7), 1s) == :rubbish
+  expect node.receive_message(Peer(1), valid(7), 1s) is :first(_)
+  expect node.heartbeat(2s).dismissals == [
+    Dismissal {
+      peer: Peer(0),
+      topic: news,
+      reason: :invalid_messages,
+      reputation: Reputation { invalid: 19 },
+      waits_until: 12s,
+    },
+  ]
+
+  node.disconnect(Peer(0))
+  node.connect(Peer(0), subscriber(true))
+  expect node.heartbeat(20s) == Upkeep {}
+  expect node.receive_invitation(Peer(0), news, 20s) == :negative_score
+}
+
+test "a copy or a receipt does a duty, but silence, lateness and rubbish don't" {
+  var node = node_with(5)
+  node.accept_all([0, 1, 2, 3, 4])
+  for peer in node.publish(MessageId(7), news, 1s) { node.record_sent(peer, MessageId(7), 1s) }
+  _ = node.receive_message(Peer(0), valid(7), 1.1s)
+  _ = node.receive_message(Peer(4), rubbish(7), 1.1s)
+  node.receive_receipt(Peer(1), MessageId(7), 1.5s)
+  node.receive_receipt(Peer(2), MessageId(7), 1.6s)
+
+  expect node.heartbeat(2s).dismissals.map(one => (Int(one.peer), one.reason))
+    == [(2, Reason.missed_duties), (3, Reason.missed_duties), (4, Reason.invalid_messages)]
+  expect List.filled_by(5, peer => node.score(peer)) == [0, 0, -2, -2, -21]
+}
+
+test "trimming keeps the most useful partners beside the dialed ones" (seed: Int) {
+  var node = node_with(8, dialed: 2, seed: seed)
+  node.accept_all([2, 3, 4, 5, 6, 7])
+  for peer in [3, 6] { _ = node.receive_message(Peer(peer), valid(peer), 1s) }
+  _ = node.heartbeat(2s)
+  expect node.mesh() == [0, 1, 3, 6]
+}
