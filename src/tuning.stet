@@ -5,6 +5,9 @@ pub type Points = Decimal(2)
 // A credit or a penalty. Only a score, which is their difference, can be negative.
 pub type Amount = Points where it >= 0
 
+// The bound leaves room to add up some ninety billion of these.
+pub type Weight = Points where 0 <= it <= 1_000_000
+
 // At 100%, a penalty would be gone before any heartbeat could act on it.
 pub type FadePercent = Int where 0 <= it <= 99
 
@@ -18,8 +21,8 @@ pub data Tuning {
   deadline: Period = 500ms,  // How long a partner has to do a duty.
   wait: Period = 10s,        // How long two nodes stay apart after a dismissal or a refusal.
   fade: FadePercent = 5,     // How much of each credit and penalty goes at a heartbeat.
-  first_credit: Amount = 1,
-  credit_cap: Amount = 10,  // Without a cap, a long good record would pay for a long bad one.
-  missed_penalty: Amount = 2,
-  invalid_penalty: Amount = 20,
+  first_credit: Weight = 1,
+  credit_cap: Weight = 10,  // Without a cap, a long good record would pay for a long bad one.
+  missed_penalty: Weight = 2,
+  invalid_penalty: Weight = 20,
 }
