@@ -43,6 +43,12 @@ pub fn Script.node_name(self, peer: Peer) -> Str { @nodes.key_at(Int(peer)) }
 pub fn Script.topic_name(self, topic: Topic) -> Str { @topics.key_at(Int(topic)) }
 pub fn Script.subscribers(self, topic: Topic) -> read Set<Peer> { @topics.value_at(Int(topic)) }
 
+pub fn Script.topics_of(self, peer: Peer) -> List<Topic> {
+  List
+    .filled_by(@topics.size, position => Topic(position))
+    .filter(topic => @subscribers(topic).has(peer))
+}
+
 pub fn parse(text: Str) -> Script {
   var script = Script {}, last_mesh_setting = 0
   for index, whole in text.lines() {

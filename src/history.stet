@@ -1,0 +1,22 @@
+// What happened in a run. The network writes it, and the report is made from it.
+import ./ids { Peer, Topic }
+import ./neighbor { Refusal }
+import ./node { Dismissal, Invitation }
+
+pub data History {
+  publications: List<Publication> = [],  // A publication's position is its MessageId.
+  journal: List<Entry> = [],
+}
+
+// The audience is every subscriber but the publisher.
+pub data Publication { at: Duration, topic: Topic, audience: Map<Peer, Listener> }
+
+// The delay is none if the message never came.
+pub data Listener { delay: Duration? = none }
+
+pub data Entry { at: Duration, node: Peer, decision: Decision }
+
+pub type Decision =
+  | invited(Invitation)
+  | refused(peer: Peer, topic: Topic, refusal: Refusal)
+  | dismissed(Dismissal)

@@ -1,0 +1,172 @@
+// Runs a script: it carries packets between the nodes, and gives each its heartbeats.
+import random
+import ./history { Decision, Entry, History, Listener, Publication }
+import ./ids { MessageId, Peer, Topic }
+import ./links { Link }
+import ./neighbor { Connection }
+import ./node { Message, Node }
+import ./script { Script, Step }
+
+type Packet =
+  | message(Message)
+  | receipt(MessageId)
+  | invitation(Topic)
+  | rejection(Topic)  // a dismissal, or the refusal of an invitation
+
+type Event = step(index: Int) | arrival(from: Peer, to: Peer, packet: Packet) | heartbeat(Peer)
+
+type Scheduled { at: Duration, order: Int, event: Event }
+
+// A node, and what the network knows about it.
+type Host { node: Node, links: Map<Peer, Link> }
+
+type Network {
+  script: Script,
+  hosts: List<Host>,
+  now: Duration = 0s,
+  queue: Heap<Scheduled> = Heap(),
+  scheduled_count: Int = 0,
+  history: History = History {},
+}
+
+// Steps and heartbeats stop at the end of the run, but packets on their way still arrive.
+pub fn run(script: Script, seed: Int) -> History {
+  var network = Network(script, seed)
+  while network.advance() {}
+  take network.history
+}
+
+fn Network.new(script: Script, seed: Int) -> Network {
+  var rng = random.new(seed), hosts = List<Host>()
+  for number, own_links in links.wire(script, edit rng) {
+    topics = Set.of(script.topics_of(Peer(number)))
+    node = Node(script.tuning, topics, random.stream(seed, number + 1))
+    hosts.push(Host { node, links: own_links })
+  }
+
+  var network = Network { script, hosts }
+  for index, step in script.steps { network.schedule(step.at, :step(index)) }
+  for number in 0..script.nodes.size {
+    peer = Peer(number)
+    for other in network.host(peer).links.keys() { network.introduce(peer, other) }
+
+    // The heartbeats are spread out, or every node would send its first invitations blindly at
+    // once.
+    first_beat = script.tuning.heartbeat / script.nodes.size * number
+    if first_beat <= script.length { network.schedule(first_beat, :heartbeat(peer)) }
+  }
+
+  network
+}
+
+fn Network.host(self, peer: Peer) -> edit Host { @hosts[Int(peer)] }
+
+// Tells one end of a link that it's up.
+fn Network.introduce(edit self, peer: Peer, other: Peer) {
+  is_dialed = @host(peer).links[other].is_dialed
+  connection = Connection { is_dialed, topics: @host(other).node.topics }
+  @host(peer).node.connect(other, connection)
+}
+
+// At any one time, the script's steps come first, in the order of their lines. The other events
+// follow in the order that they were scheduled, so packets on a link never pass each other.
+fn Network.schedule(edit self, at: Duration, event: Event) {
+  order = if event is :step(index) { index } else { @script.steps.size + @scheduled_count }
+  @scheduled_count += 1
+  @queue.push(Scheduled { at, order, event }, is_earlier)
+}
+
+fn is_earlier(a: Scheduled, b: Scheduled) -> Bool { (a.at, a.order) < (b.at, b.order) }
+
+fn Network.schedule_again(edit self, event: Event, interval: Duration, until: Duration) {
+  if interval <= min(until, @script.length) - @now { @schedule(@now + interval, event) }
+}
+
+// Handles the next event. Returns false if there's none left.
+fn Network.advance(edit self) -> Bool {
+  next = @queue.pop(is_earlier) else return false
+  @now = next.at
+  match next.event {
+    :step(index) => @take_step(index, @script.steps[index])
+    :arrival(from, to, packet) => @receive(from, to, packet)
+    :heartbeat(peer) => @beat(peer)
+  }
+
+  true
+}
+
+fn Network.take_step(edit self, index: Int, step: Step) {
+  if step.action is :publish(topic, repeat) {
+    for peer in step.nodes { @publish(peer, topic) }
+    if repeat is some(again) {
+      @schedule_again(:step(index), again.interval, again.until else @script.length)
+    }
+  }
+}
+
+fn Network.publish(edit self, publisher: Peer, topic: Topic) {
+  var audience = Map<Peer, Listener>()
+  for peer in @script.subscribers(topic) {
+    if peer != publisher { audience[peer] = Listener {} }
+  }
+
+  id = MessageId(@history.publications.size)
+  @history.publications.push(Publication { at: @now, topic, audience })
+  partners = @host(publisher).node.publish(id, topic, @now)
+  for partner in partners {
+    @send_copy(publisher, partner, Message { id, topic, is_valid: true })
+  }
+}
+
+fn Network.beat(edit self, peer: Peer) {
+  upkeep = @host(peer).node.heartbeat(@now)
+  for invitation in upkeep.invitations {
+    @note(peer, :invited(invitation))
+    @send(peer, invitation.peer, :invitation(invitation.topic))
+  }
+
+  for dismissal in upkeep.dismissals {
+    @note(peer, :dismissed(dismissal))
+    @send(peer, dismissal.peer, :rejection(dismissal.topic))
+  }
+
+  @schedule_again(:heartbeat(peer), @script.tuning.heartbeat, @script.length)
+}
+
+fn Network.receive(edit self, from: Peer, to: Peer, packet: Packet) {
+  match packet {
+    :message(message) => @receive_message(from, to, message)
+    :receipt(id) => @host(to).node.receive_receipt(from, id, @now)
+    :rejection(topic) => @host(to).node.receive_rejection(from, topic, @now)
+    :invitation(topic) => if @host(to).node.receive_invitation(from, topic, @now) is some(refusal) {
+      @note(to, :refused(from, topic, refusal))
+      @send(to, from, :rejection(topic))
+    }
+  }
+}
+
+fn Network.receive_message(edit self, from: Peer, to: Peer, message: Message) {
+  match @host(to).node.receive_message(from, message, @now) {
+    :rubbish | :duplicate(false) => {}
+    :duplicate(true) => @send(to, from, :receipt(message.id))
+    :first(partners) => {
+      edit publication = @history.publications[Int(message.id)]
+      publication.audience[to].delay = @now - publication.at
+      @send(to, from, :receipt(message.id))
+      for partner in partners { @send_copy(to, partner, message) }
+    }
+  }
+}
+
+fn Network.send_copy(edit self, from: Peer, to: Peer, message: Message) {
+  @send(from, to, :message(message))
+  @host(from).node.record_sent(to, message.id, @now)
+}
+
+fn Network.send(edit self, from: Peer, to: Peer, packet: Packet) {
+  @schedule(@now + @host(from).links[to].latency, :arrival(from, to, packet))
+}
+
+fn Network.note(edit self, node: Peer, decision: Decision) {
+  @history.journal.push(Entry { at: @now, node, decision })
+}
