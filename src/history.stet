@@ -11,8 +11,10 @@ pub data History {
 // The audience is every subscriber but the publisher.
 pub data Publication { at: Duration, topic: Topic, audience: Map<Peer, Listener> }
 
-// The delay is none if the message never came.
-pub data Listener { delay: Duration? = none }
+// The role is the one it had when the message was published. The delay is none if that never came.
+pub data Listener { role: Role, delay: Duration? = none }
+
+pub type Role = honest | lazy | slow | faulty
 
 pub data Entry { at: Duration, node: Peer, decision: Decision }
 

@@ -1,11 +1,11 @@
 // Runs a script: it carries packets between the nodes, and gives each its heartbeats.
 import random
-import ./history { Decision, Entry, History, Listener, Publication }
+import ./history { Decision, Entry, History, Listener, Publication, Role }
 import ./ids { MessageId, Peer, Topic }
 import ./links { Link }
 import ./neighbor { Connection }
 import ./node { Message, Node }
-import ./script { Script, Step }
+import ./script { Behavior, Script, Step }
 
 type Packet =
   | message(Message)
@@ -17,12 +17,34 @@ type Event = step(index: Int) | arrival(from: Peer, to: Peer, packet: Packet) | 
 
 type Scheduled { at: Duration, order: Int, event: Event }
 
-// A node, and what the network knows about it.
-type Host { node: Node, links: Map<Peer, Link> }
+// Every node follows the same rules. Its scripted behavior decides what becomes of what it sends.
+type Host {
+  node: Node,
+  links: Map<Peer, Link>,
+  behavior: Behavior = :honest,
+  last_departure: Duration = 0s,
+}
+
+fn Host.role(self) -> Role {
+  match @behavior {
+    :honest => :honest
+    :lazy(_) => :lazy
+    :slow(_) => :slow
+    :faulty(_) => :faulty
+  }
+}
+
+// Returns when a packet leaves. It can't pass those that a slow node is still holding.
+fn Host.depart(edit self, now: Duration) -> Duration {
+  delay = if @behavior is :slow(extra) { extra } else { 0s }
+  @last_departure = max(@last_departure, now + delay)
+  @last_departure
+}
 
 type Network {
   script: Script,
   hosts: List<Host>,
+  rng: random.Rng,
   now: Duration = 0s,
   queue: Heap<Scheduled> = Heap(),
   scheduled_count: Int = 0,
@@ -44,7 +66,7 @@ fn Network.new(script: Script, seed: Int) -> Network {
     hosts.push(Host { node, links: own_links })
   }
 
-  var network = Network { script, hosts }
+  var network = Network { script, hosts, rng }
   for index, step in script.steps { network.schedule(step.at, :step(index)) }
   for number in 0..script.nodes.size {
     peer = Peer(number)
@@ -102,12 +124,16 @@ fn Network.take_step(edit self, index: Int, step: Step) {
       @schedule_again(:step(index), again.interval, again.until else @script.length)
     }
   }
+
+  if step.action is :behave(behavior) {
+    for peer in step.nodes { @host(peer).behavior = behavior }
+  }
 }
 
 fn Network.publish(edit self, publisher: Peer, topic: Topic) {
   var audience = Map<Peer, Listener>()
   for peer in @script.subscribers(topic) {
-    if peer != publisher { audience[peer] = Listener {} }
+    if peer != publisher { audience[peer] = Listener { role: @host(peer).role() } }
   }
 
   id = MessageId(@history.publications.size)
@@ -148,23 +174,40 @@ fn Network.receive(edit self, from: Peer, to: Peer, packet: Packet) {
 fn Network.receive_message(edit self, from: Peer, to: Peer, message: Message) {
   match @host(to).node.receive_message(from, message, @now) {
     :rubbish | :duplicate(false) => {}
-    :duplicate(true) => @send(to, from, :receipt(message.id))
+    :duplicate(true) => @send_receipt(to, from, message.id)
     :first(partners) => {
       edit publication = @history.publications[Int(message.id)]
       publication.audience[to].delay = @now - publication.at
-      @send(to, from, :receipt(message.id))
-      for partner in partners { @send_copy(to, partner, message) }
+      @send_receipt(to, from, message.id)
+      for partner in partners {
+        if not @shirks(to) { @send_copy(to, partner, message) }
+      }
     }
   }
 }
 
+fn Network.shirks(edit self, peer: Peer) -> Bool {
+  @host(peer).behavior is :lazy(percent) and @rng.below(100) < percent
+}
+
+fn Network.send_receipt(edit self, from: Peer, to: Peer, id: MessageId) {
+  if not @shirks(from) { @send(from, to, :receipt(id)) }
+}
+
 fn Network.send_copy(edit self, from: Peer, to: Peer, message: Message) {
+  if @host(from).behavior is :faulty(percent) and @rng.below(100) < percent {
+    @send(from, to, :message(Message { ..message, is_valid: false }))
+    return
+  }
+
   @send(from, to, :message(message))
-  @host(from).node.record_sent(to, message.id, @now)
+  edit sender = @host(from)
+  sender.node.record_sent(to, message.id, sender.last_departure)
 }
 
 fn Network.send(edit self, from: Peer, to: Peer, packet: Packet) {
-  @schedule(@now + @host(from).links[to].latency, :arrival(from, to, packet))
+  leaves_at = @host(from).depart(@now)
+  @schedule(leaves_at + @host(from).links[to].latency, :arrival(from, to, packet))
 }
 
 fn Network.note(edit self, node: Peer, decision: Decision) {

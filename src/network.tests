@@ -54,3 +54,61 @@ test "a seed repeats its run, and another seed gives another" {
   expect played(crowd, 7) == played(crowd, 7)
   expect played(crowd, 7) != played(crowd, 8)
 }
+
+// Each is when, by whom, of whom and why.
+fn dismissals(history: History) -> List<(Duration, Int, Int, node.Reason)> {
+  history.journal.filter_map(entry => {
+    :dismissed(dismissal) = entry.decision else return none
+    (entry.at, Int(entry.node), Int(dismissal.peer), dismissal.reason)
+  })
+}
+
+// The heartbeats of a, b and c come 0s, 0.3s and 0.6s into each 0.9s.
+fn chain_with(lines: Str) -> History { played("{chain}\nset heartbeat 900ms\n{lines}\nrun 9s") }
+
+test "a lazy node takes a message, passes nothing on, and is dismissed" {
+  history = chain_with("at 1s lazy b\nat 2s publish a news")
+  expect delays(history.publications[0]) == [10ms, none]
+  expect history.publications[0].audience[Peer(1)].role == :lazy
+  expect dismissals(history) == [(2.7s, 0, 1, node.Reason.missed_duties)]
+}
+
+test "a lazy node still sends its own messages" {
+  expect delays(chain_with("at 1s lazy b\nat 2s publish b news").publications[0]) == [10ms, 20ms]
+}
+
+test "a slow node is dismissed only if its answer misses the deadline" {
+  expect dismissals(chain_with("at 1s slow b 480ms\nat 2s publish a news")) == []
+
+  history = chain_with("at 1s slow b 481ms\nat 2s publish a news")
+  expect delays(history.publications[0]) == [10ms, 511ms]
+  expect dismissals(history) == [(2.7s, 0, 1, node.Reason.missed_duties)]
+}
+
+test "what a slow node is holding isn't passed by what it sends after it recovers" {
+  history =
+    chain_with("at 1s slow a 2s\nat 2s publish a news\nat 3s honest a\nat 3s publish a news")
+  expect history.publications.map(delays) == [[2.01s, 2.03s], [1.01s, 1.03s]]
+  expect dismissals(history) == []
+}
+
+test "a faulty node's rubbish isn't delivered, and gets it dismissed" {
+  history = chain_with("at 1s faulty b\nat 2s publish a news")
+  expect delays(history.publications[0]) == [10ms, none]
+  expect dismissals(history) == [(2.4s, 2, 1, node.Reason.invalid_messages)]
+}
+
+test "a share of 0% does no harm" {
+  history = played("{crowd}\nat 0s {each("lazy", "faulty")} n3..n30 0%")
+  expect history.journal == played(crowd).journal
+}
+
+test "a crowd replaces its bad members, and its honest ones get every message again" {
+  bad = each("lazy n21..n30", "faulty n21..n30", "faulty n21..n30 50%", "slow n21..n30 2s")
+  history = played("{crowd}\nat 5s {bad}\nrun 30s", each(1..4))
+  blamed = dismissals(history).filter(one => one.3 != :surplus)
+  expect blamed.size >= 10 and blamed.all(one => one.2 >= 20)
+  for publication in history.publications.filter(one => one.at >= 20s) {
+    expect publication.audience.all((_, one) => one.role != :honest or one.delay is not none)
+  }
+}
