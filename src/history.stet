@@ -1,11 +1,12 @@
 // What happened in a run. The network writes it, and the report is made from it.
 import ./ids { Peer, Topic }
-import ./neighbor { Refusal }
+import ./neighbor { Neighbor, Refusal }
 import ./node { Dismissal, Invitation }
 
 pub data History {
   publications: List<Publication> = [],  // A publication's position is its MessageId.
   journal: List<Entry> = [],
+  snapshots: List<Snapshot> = [],
 }
 
 // The audience is every subscriber but the publisher.
@@ -14,7 +15,7 @@ pub data Publication { at: Duration, topic: Topic, audience: Map<Peer, Listener>
 // The role is the one it had when the message was published. The delay is none if that never came.
 pub data Listener { role: Role, delay: Duration? = none }
 
-pub type Role = honest | lazy | slow | faulty
+pub type Role = honest | lazy | slow | faulty | offline
 
 pub data Entry { at: Duration, node: Peer, decision: Decision }
 
@@ -22,3 +23,6 @@ pub type Decision =
   | invited(Invitation)
   | refused(peer: Peer, topic: Topic, refusal: Refusal)
   | dismissed(Dismissal)
+
+// What a node knew of its neighbors when the script asked.
+pub data Snapshot { at: Duration, node: Peer, neighbors: Map<Peer, Neighbor> }

@@ -1,6 +1,6 @@
 // Runs a script: it carries packets between the nodes, and gives each its heartbeats.
 import random
-import ./history { Decision, Entry, History, Listener, Publication, Role }
+import ./history { Decision, Entry, History, Listener, Publication, Role, Snapshot }
 import ./ids { MessageId, Peer, Topic }
 import ./links { Link }
 import ./neighbor { Connection }
@@ -13,7 +13,10 @@ type Packet =
   | invitation(Topic)
   | rejection(Topic)  // a dismissal, or the refusal of an invitation
 
-type Event = step(index: Int) | arrival(from: Peer, to: Peer, packet: Packet) | heartbeat(Peer)
+type Event =
+  | step(index: Int)
+  | arrival(from: Peer, to: Peer, session: Int, packet: Packet)
+  | heartbeat(Peer)
 
 type Scheduled { at: Duration, order: Int, event: Event }
 
@@ -23,9 +26,12 @@ type Host {
   links: Map<Peer, Link>,
   behavior: Behavior = :honest,
   last_departure: Duration = 0s,
+  is_online: Bool = true,
+  disconnections: Int = 0,
 }
 
 fn Host.role(self) -> Role {
+  if not @is_online { return :offline }
   match @behavior {
     :honest => :honest
     :lazy(_) => :lazy
@@ -110,7 +116,9 @@ fn Network.advance(edit self) -> Bool {
   @now = next.at
   match next.event {
     :step(index) => @take_step(index, @script.steps[index])
-    :arrival(from, to, packet) => @receive(from, to, packet)
+    :arrival(from, to, session, packet) => if session == @session(from, to) {
+      @receive(from, to, packet)
+    }
     :heartbeat(peer) => @beat(peer)
   }
 
@@ -118,16 +126,50 @@ fn Network.advance(edit self) -> Bool {
 }
 
 fn Network.take_step(edit self, index: Int, step: Step) {
-  if step.action is :publish(topic, repeat) {
-    for peer in step.nodes { @publish(peer, topic) }
-    if repeat is some(again) {
-      @schedule_again(:step(index), again.interval, again.until else @script.length)
+  for peer in step.nodes {
+    match step.action {
+      :publish(topic, _) => @publish(peer, topic)
+      :behave(behavior) => @host(peer).behavior = behavior
+      :disconnect => @disconnect(peer)
+      :reconnect => @reconnect(peer)
+      :show => @show(peer)
     }
   }
 
-  if step.action is :behave(behavior) {
-    for peer in step.nodes { @host(peer).behavior = behavior }
+  if step.action is :publish(_, some(repeat)) {
+    @schedule_again(:step(index), repeat.interval, repeat.until else @script.length)
   }
+}
+
+fn Network.disconnect(edit self, peer: Peer) {
+  edit host = @host(peer)
+  host.is_online = false
+  host.disconnections += 1
+  host.last_departure = @now  // What it was holding is lost.
+  for other in host.links.keys() {
+    @host(peer).node.disconnect(other)
+    @host(other).node.disconnect(peer)
+  }
+}
+
+fn Network.reconnect(edit self, peer: Peer) {
+  @host(peer).is_online = true
+  for other in @host(peer).links.keys() {
+    if @host(other).is_online {
+      @introduce(peer, other)
+      @introduce(other, peer)
+    }
+  }
+}
+
+// This changes whenever the link goes down, so a packet is lost even if the link is soon back up.
+fn Network.session(self, a: Peer, b: Peer) -> Int {
+  @host(a).disconnections + @host(b).disconnections
+}
+
+fn Network.show(edit self, peer: Peer) {
+  snapshot = Snapshot { at: @now, node: peer, neighbors: @host(peer).node.neighbors }
+  @history.snapshots.push(snapshot)
 }
 
 fn Network.publish(edit self, publisher: Peer, topic: Topic) {
@@ -207,7 +249,8 @@ fn Network.send_copy(edit self, from: Peer, to: Peer, message: Message) {
 
 fn Network.send(edit self, from: Peer, to: Peer, packet: Packet) {
   leaves_at = @host(from).depart(@now)
-  @schedule(leaves_at + @host(from).links[to].latency, :arrival(from, to, packet))
+  arrives_at = leaves_at + @host(from).links[to].latency
+  @schedule(arrives_at, :arrival(from, to, @session(from, to), packet))
 }
 
 fn Network.note(edit self, node: Peer, decision: Decision) {

@@ -112,3 +112,42 @@ test "a crowd replaces its bad members, and its honest ones get every message ag
     expect publication.audience.all((_, one) => one.role != :honest or one.delay is not none)
   }
 }
+
+test "a disconnected node gets nothing until it's back in a mesh" {
+  history = chain_with("at 1s disconnect c\nat 2s publish a news every 3s\nat 3s reconnect c")
+  expect history.publications.map(delays) == [[10ms, none], [10ms, 30ms], [10ms, 30ms]]
+  expect history.publications.map(one => one.audience[Peer(2)].role) == [:offline, :honest, :honest]
+}
+
+test "a link stays down until both of its ends are back" {
+  history = chain_with("at 1s disconnect a,b\nat 2s reconnect a\nat 5s publish a news")
+  expect delays(history.publications[0]) == [none, none]
+}
+
+test "a packet on its way is lost, however soon the link is back" {
+  history = chain_with("at 2s publish a news\nat 2.005s disconnect b\nat 2.005s reconnect b")
+  expect delays(history.publications[0]) == [none, none]
+}
+
+test "a dismissed node gains nothing by reconnecting" {
+  scene = """
+    {chain}
+    set fade 50%
+    at 1s lazy b
+    at 2s publish a news
+    at 3s honest b
+    at 4.5s show a
+    """
+  stayed = played(scene)
+  left = played("{scene}\nat 3.5s disconnect b\nat 4.4s reconnect b")
+  expect left.snapshots == stayed.snapshots
+
+  record = left.snapshots[0].neighbors[Peer(1)]
+  expect record.reputation.score() == -1 and record.waits_until[Topic(0)] == 13s
+
+  invited_again = left.journal.filter(entry => {
+    entry.node == Peer(0) and entry.at > 0s and entry.decision is :invited(_)
+  })
+
+  expect invited_again.map(entry => entry.at) == [13s]
+}
