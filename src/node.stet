@@ -68,7 +68,7 @@ pub type Reception =
 pub table Reason   | text: Str {
   invalid_messages | "invalid messages"
   missed_duties    | "missed duties"
-  surplus          | "mesh too large"
+  surplus          | "overcrowding"
 }
 
 pub data Invitation { peer: Peer, topic: Topic, score: Points }

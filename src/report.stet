@@ -1,0 +1,103 @@
+// Writes up a run for the person who scripted it.
+import unicode { Align }
+import ./coverage { Tally }
+import ./history { Entry, History, Role }
+import ./ids { Topic }
+import ./node { Reason }
+import ./reputation { Reputation }
+import ./script { Script }
+
+const timeline_rows = 20
+const bar_width = 40
+
+pub fn write(script: Script, history: History) -> Text {
+  nodes = script.nodes.size.with_noun("node", "nodes")
+  messages = history.publications.size.with_noun("message", "messages")
+  sections: List<Text> = [
+    "{nodes}, {messages}, {script.length}\n",
+    coverage_table(script, history),
+    timeline(script, history),
+    dismissals(script, history.journal),
+  ]
+
+  sections.join("\n")
+}
+
+// The first row holds the headings. Each letter of `layout` aligns a column, l for left or r for
+// right.
+fn section(title: Str, layout: Str, rows: [List<Text>]) -> Text {
+  if rows.size == 1 { return "{title}: none\n" }
+  alignments = layout.bytes.map(letter => if letter == 'r' { Align.right } else { Align.left })
+  "{title}\n{unicode.format_table(rows, alignments)}"
+}
+
+fn coverage_table(script: Script, history: History) -> Text {
+  tallies = coverage.by_topic_and_role(history.publications)
+  var rows: List<List<Text>> = [
+    ["topic", "receivers", "delivered", "coverage", "median", "slowest"],
+  ]
+  for position in 0..script.topics.size {
+    topic = Topic(position)
+    for role in Role.all {
+      tally = tallies.get((topic, role)) else continue
+      rows.push([
+        script.topic_name(topic),
+        role.name,
+        "{tally.delays.size}/{tally.expected}",
+        percentage(tally),
+        tally.median_delay().map(seconds) else "-",
+        tally.delays.max().map(seconds) else "-",
+      ])
+    }
+  }
+
+  section("Coverage", "llrrrr", rows)
+}
+
+fn timeline(script: Script, history: History) -> Text {
+  period = max((script.length / timeline_rows).round_up(1s), 1s)
+  var rows: List<List<Text>> = [["from", "coverage"]]
+  for start, tally in coverage.over_time(history.publications, period) {
+    filled = tally.share(bar_width) else panic("a period is only listed if it has a listener")
+    rows.push(["{start}", percentage(tally), "#".repeat(filled).pad_end(bar_width, '.')])
+  }
+
+  section("Coverage of honest receivers, by time of publishing", "rrl", rows)
+}
+
+fn dismissals(script: Script, journal: [Entry]) -> Text {
+  var rows: List<List<Text>> = [
+    ["time", "node", "dismissed", "topic", "reason"] + score_headings + ["waits until"],
+  ]
+  var counts = Map<Reason, Int>()
+  for entry in journal {
+    :dismissed(dismissal) = entry.decision else continue
+    counts.increment(dismissal.reason)
+    what: List<Text> = [
+      seconds(entry.at),
+      script.node_name(entry.node),
+      script.node_name(dismissal.peer),
+      script.topic_name(dismissal.topic),
+      dismissal.reason.text,
+    ]
+
+    rows.push(what + score_cells(dismissal.reputation) + [seconds(dismissal.waits_until)])
+  }
+
+  totals = Reason.all.filter_map(reason => "{try counts.get(reason)} for {reason.text}")
+  title = if totals.is_empty() { "Dismissals" } else { "Dismissals: {totals.join(", ")}" }
+  section(title, "rllllrrrrr", rows)
+}
+
+const score_headings: List<Text> = ["score", "credit", "missed", "invalid"]
+
+fn score_cells(reputation: Reputation) -> List<Text> {
+  ["{reputation.score()}", "{reputation.credit}", "{-reputation.missed}", "{-reputation.invalid}"]
+}
+
+fn percentage(tally: Tally) -> Text {
+  tenths = tally.share(1000) else return "-"
+  "{tenths / 10}.{tenths % 10}%"
+}
+
+fn seconds(time: Duration) -> Text { "{time.ms() / 1000}.{(time.ms() % 1000).zero_pad(3)}s" }
