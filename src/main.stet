@@ -12,6 +12,7 @@ import ./script
 data Options {
   script: cli.File?,  // what to simulate (default: standard input)
   seed: Int = 1,      // decides the random links, latencies, ties and lapses
+  invitations: Bool,  // list every invitation and refusal too
 }
 
 Options is cli.Cli { script as "SCRIPT" }
@@ -29,7 +30,7 @@ fn main() -> u8 {
   options = cli.read<Options>("meshes") catch e { return cli.report(e) }
   text = read_script(options.script) catch e { return complain(2, "{e}") }
   plan = script.parse(text) catch e { return complain(1, "line {e.line}: {e.message}") }
-  output = report.write(plan, network.run(plan, options.seed))
+  output = report.write(plan, network.run(plan, options.seed), options.invitations)
   io.with_stdout(add => add(output)) catch e { return complain(3, "the output is incomplete: {e}") }
 
   0

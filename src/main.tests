@@ -84,3 +84,45 @@ test "a reader that goes away ends the tool with 141" with scenarios {
     expect process.wait_for_exit(1m) == 141
   })
 }
+
+test "shows invitations, and what a node remembers across a reconnection" with scenarios {
+  input = """
+    nodes ann,bob,cat
+    topic news all
+    link bob ann 20ms
+    link ann cat 20ms
+    set heartbeat 900ms
+    set wait 2s
+    at 1s faulty bob
+    at 1s publish bob,cat news
+    at 2s disconnect bob
+    at 2.5s show ann
+    at 3s reconnect bob
+    at 3s show ann
+    run 4s
+    """
+  ending = """
+    Invitations and refusals
+      time  node  decision  neighbor  topic  grounds
+    0.000s  ann   invited   cat       news   score 0.00
+    0.000s  ann   invited   bob       news   score 0.00
+    3.900s  bob   invited   ann       news   score 0.80
+    3.920s  ann   refused   bob       news   negative score
+
+    Neighbors of ann at 2.5s
+    neighbor   score  credit  missed  invalid  firsts  link    meshes
+    bob       -19.00    0.00    0.00   -19.00       0  down    out of news until 3.800s
+    cat         0.95    0.95    0.00     0.00       1  dialed  in news
+
+    Neighbors of ann at 3s
+    neighbor   score  credit  missed  invalid  firsts  link      meshes
+    bob       -18.05    0.00    0.00   -18.05       0  accepted  out of news until 3.800s
+    cat         0.90    0.90    0.00     0.00       1  dialed    in news
+
+    """
+  with_tool(() => {
+    stdout = run_command("--invitations", input: input).stdout
+    expect stdout.last_bytes(ending.size) == ending
+    expect not run_command("", input: input).stdout.contains("Invitations")
+  })
+}

@@ -1,8 +1,9 @@
 // Writes up a run for the person who scripted it.
 import unicode { Align }
 import ./coverage { Tally }
-import ./history { Entry, History, Role }
+import ./history { Entry, History, Role, Snapshot }
 import ./ids { Topic }
+import ./neighbor { Neighbor }
 import ./node { Reason }
 import ./reputation { Reputation }
 import ./script { Script }
@@ -10,16 +11,18 @@ import ./script { Script }
 const timeline_rows = 20
 const bar_width = 40
 
-pub fn write(script: Script, history: History) -> Text {
+pub fn write(script: Script, history: History, lists_invitations: Bool) -> Text {
   nodes = script.nodes.size.with_noun("node", "nodes")
   messages = history.publications.size.with_noun("message", "messages")
-  sections: List<Text> = [
+  var sections: List<Text> = [
     "{nodes}, {messages}, {script.length}\n",
     coverage_table(script, history),
     timeline(script, history),
     dismissals(script, history.journal),
   ]
 
+  if lists_invitations { sections.push(invitations(script, history.journal)) }
+  for snapshot in history.snapshots { sections.push(neighbor_table(script, snapshot)) }
   sections.join("\n")
 }
 
@@ -87,6 +90,58 @@ fn dismissals(script: Script, journal: [Entry]) -> Text {
   totals = Reason.all.filter_map(reason => "{try counts.get(reason)} for {reason.text}")
   title = if totals.is_empty() { "Dismissals" } else { "Dismissals: {totals.join(", ")}" }
   section(title, "rllllrrrrr", rows)
+}
+
+fn invitations(script: Script, journal: [Entry]) -> Text {
+  var rows: List<List<Text>> = [["time", "node", "decision", "neighbor", "topic", "grounds"]]
+  for entry in journal {
+    (verb, peer, topic, grounds) = match entry.decision {
+      :invited(one) => ("invited", one.peer, one.topic, "score {one.score}")
+      :refused(from, about, refusal) => ("refused", from, about, "{refusal.text}")
+      :dismissed(_) => continue
+    }
+
+    rows.push([
+      seconds(entry.at),
+      script.node_name(entry.node),
+      verb,
+      script.node_name(peer),
+      script.topic_name(topic),
+      grounds,
+    ])
+  }
+
+  section("Invitations and refusals", "r", rows)
+}
+
+fn neighbor_table(script: Script, snapshot: Snapshot) -> Text {
+  var rows: List<List<Text>> = [["neighbor"] + score_headings + ["firsts", "link", "meshes"]]
+  for peer in snapshot.neighbors.keys().sorted() {
+    neighbor = snapshot.neighbors[peer]
+    link = match neighbor.connection {
+      some(connection) => if connection.is_dialed { "dialed" } else { "accepted" }
+      none => "down"
+    }
+
+    var row: List<Text> = [script.node_name(peer)]
+    row += score_cells(neighbor.reputation)
+    row += ["{neighbor.first_deliveries}", link, memberships(script, neighbor, snapshot.at)]
+    rows.push(row)
+  }
+
+  title = "Neighbors of {script.node_name(snapshot.node)} at {snapshot.at}"
+  section(title, "lrrrrr", rows)
+}
+
+fn memberships(script: Script, neighbor: Neighbor, now: Duration) -> Text {
+  var notes = neighbor.partner_since.map((topic, _) => "in {script.topic_name(topic)}")
+  for topic, until in neighbor.waits_until {
+    if now < until {
+      notes.push("out of {script.topic_name(topic)} until {seconds(until)}")
+    }
+  }
+
+  if notes.is_empty() { "-" } else { notes.join(", ") }
 }
 
 const score_headings: List<Text> = ["score", "credit", "missed", "invalid"]
