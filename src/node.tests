@@ -140,3 +140,158 @@ test "trimming keeps the most useful partners beside the dialed ones" (seed: Int
   _ = node.heartbeat(2s)
   expect node.mesh() == [0, 1, 3, 6]
 }
+
+// A plain model of one neighbor, written from README.md. Points are in hundredths.
+data Known {
+  is_up: Bool = true,
+  is_dialed: Bool,
+  credit: Int = 0,
+  missed: Int = 0,
+  invalid: Int = 0,
+  meshes: [Bool; 2] = [false; 2],
+  waits: [Duration; 2] = [0s; 2],
+  owed: List<(Int, Duration)> = [],
+}
+
+fn Known.score(self) -> Int { @credit - @missed - @invalid }
+
+fn Known.may_join(self, topic: Int, now: Duration) -> Bool {
+  @is_up and @score() >= 0 and now >= @waits[topic]
+}
+
+fn Known.part(edit self, topic: Int, now: Duration) {
+  @meshes[topic] = false
+  @waits[topic] = now + 2s
+}
+
+fn Known.answer(edit self, id: Int, now: Duration) {
+  @owed.retain(((owed, deadline)) => owed != id or now > deadline)
+}
+
+type Who = Int where 0 <= it <= 4
+type Which = Int where 0 <= it <= 1
+
+type Move =
+  | pause
+  | beat
+  | toggle_link(Who, Bool)
+  | invite(Who, Which)
+  | reject(Who, Which)
+  | message(Who, Who, Bool)
+  | receipt(Who, Who)
+
+// Checks one topic's share of a heartbeat, and applies it to the model. Ties make the choices
+// random, so this checks who may be chosen and how many, and not exactly who.
+fn follow_upkeep(edit model: List<Known>, upkeep: Upkeep, topic: Int, now: Duration) {
+  dismissals = upkeep.dismissals.filter(one => one.topic == Topic(topic))
+  for number, edit known in model {
+    blamed = dismissals.filter(one => one.peer == Peer(number) and one.reason != :surplus)
+    if known.meshes[topic] and known.score() < 0 {
+      reason: Reason = if known.missed > known.invalid { :missed_duties } else { :invalid_messages }
+      expect blamed.map(one => (one.reason, one.reputation.score().units, one.waits_until))
+        == [(reason, known.score(), now + 2s)]
+      known.part(topic, now)
+    } else {
+      expect blamed.is_empty()
+    }
+  }
+
+  size = model.count(known => known.meshes[topic])
+  own = model.count(known => known.meshes[topic] and known.is_dialed)
+  free = model.filter(known => not known.meshes[topic] and known.may_join(topic, now))
+  own_due = min(1 - own, free.count(known => known.is_dialed))
+  invitations = upkeep.invitations.filter(one => one.topic == Topic(topic))
+  expect invitations.size == max(max(min(2 - size, free.size), own_due), 0)
+  for invitation in invitations {
+    edit known = model[Int(invitation.peer)]
+    expect known.may_join(topic, now) and not known.meshes[topic]
+    known.meshes[topic] = true
+  }
+
+  filled = size + invitations.size
+  spares = dismissals.filter(one => one.reason == :surplus)
+  expect spares.size == if filled > 3 { filled - 2 } else { 0 }
+  for spare in spares {
+    expect model[Int(spare.peer)].meshes[topic]
+    model[Int(spare.peer)].part(topic, now)
+  }
+
+  if own > 0 or own_due > 0 {
+    expect model.any(known => known.meshes[topic] and known.is_dialed)
+  }
+}
+
+test "a node agrees with a plain model" (moves: List<Move>, seed: u8) {
+  tuning = Tuning { mesh_size: 2, mesh_max: 3, mesh_own: 1, wait: 2s, fade: 60, credit_cap: 2.5 }
+  var node = Node(tuning, Set.of([news, sport]), random.new(seed))
+  var model = List.filled_by(5, number => Known { is_dialed: number < 2 })
+  for number, known in model { node.connect(Peer(number), subscriber(known.is_dialed)) }
+
+  var now = 0s, seen = List<Int>()
+  for move in moves {
+    now += 250ms
+    match move {
+      :pause => now += 1s
+      :beat => {
+        for edit known in model {
+          known.credit = known.credit * 4 / 10
+          known.invalid = known.invalid * 4 / 10
+          known.missed = known.missed * 4 / 10 + 200 * known.owed.count(duty => duty.1 < now)
+          known.owed.retain(duty => duty.1 >= now)
+        }
+
+        upkeep = node.heartbeat(now)
+        for topic in 0..2 { follow_upkeep(edit model, upkeep, topic, now) }
+      }
+      :toggle_link(who, is_dialed) => if model[who].is_up {
+        node.disconnect(Peer(who))
+        model[who].is_up = false
+        model[who].meshes = [false; 2]
+      } else {
+        node.connect(Peer(who), subscriber(is_dialed))
+        model[who].is_up = true
+        model[who].is_dialed = is_dialed
+      }
+      :invite(who, topic) => {
+        has_room = model.count(known => known.meshes[topic]) < 3 or model[who].is_dialed
+        is_welcome = model[who].meshes[topic] or (model[who].may_join(topic, now) and has_room)
+        expect (node.receive_invitation(Peer(who), Topic(topic), now) is none) == is_welcome
+        if is_welcome { model[who].meshes[topic] = true } else { model[who].part(topic, now) }
+      }
+      :reject(who, topic) => {
+        node.receive_rejection(Peer(who), Topic(topic), now)
+        model[who].part(topic, now)
+      }
+      :receipt(who, id) => {
+        node.receive_receipt(Peer(who), MessageId(id), now)
+        model[who].answer(id, now)
+      }
+      :message(who, id, is_valid) => {
+        message = Message { id: MessageId(id), topic: Topic(id % 2), is_valid }
+        reception = node.receive_message(Peer(who), message, now)
+        if is_valid { model[who].answer(id, now) } else { model[who].invalid += 2000 }
+        if is_valid and not seen.has(id) {
+          seen.push(id)
+          model[who].credit = min(model[who].credit + 100, 250)
+          others = [0, 1, 2, 3, 4].filter(other => other != who and model[other].meshes[id % 2])
+          expect reception == :first(others.map(other => Peer(other)))
+          for other in others {
+            node.record_sent(Peer(other), message.id, now)
+            model[other].owed.push((id, now + 500ms))
+          }
+        } else {
+          expect if is_valid { reception is :duplicate(_) } else { reception is :rubbish }
+        }
+      }
+    }
+
+    for number, known in model {
+      neighbor = node.neighbors[Peer(number)]
+      expect neighbor.reputation.score().units == known.score()
+      for topic in 0..2 {
+        expect neighbor.is_partner(Topic(topic)) == known.meshes[topic]
+        expect (neighbor.waits_until.get(Topic(topic)) else 0s) == known.waits[topic]
+      }
+    }
+  }
+}
