@@ -206,9 +206,13 @@ fn Network.receive(edit self, from: Peer, to: Peer, packet: Packet) {
     :message(message) => @receive_message(from, to, message)
     :receipt(id) => @host(to).node.receive_receipt(from, id, @now)
     :rejection(topic) => @host(to).node.receive_rejection(from, topic, @now)
-    :invitation(topic) => if @host(to).node.receive_invitation(from, topic, @now) is some(refusal) {
-      @note(to, :refused(from, topic, refusal))
-      @send(to, from, :rejection(topic))
+    :invitation(topic) => match @host(to).node.receive_invitation(from, topic, @now) {
+      :accepted => @send(to, from, :invitation(topic))
+      :already_partners => {}
+      :refused(refusal) => {
+        @note(to, :refused(from, topic, refusal))
+        @send(to, from, :rejection(topic))
+      }
     }
   }
 }

@@ -151,3 +151,120 @@ test "a dismissed node gains nothing by reconnecting" {
 
   expect invited_again.map(entry => entry.at) == [13s]
 }
+
+// Generated scripts for ten nodes, in which only n0 to n4 ever do anything wrong.
+type Culprit = Int where 0 <= it <= 4
+type Second = Int where 0 <= it <= 9
+type Mischief = lazy | half_lazy | slow | very_slow | faulty | half_faulty | honest | flap | leave
+
+fn mischief_script(plot: [(Second, Culprit, Mischief)]) -> Text {
+  var text = """
+    nodes n0..n9
+    topic news all
+    topic sport n2..n7
+    link all all 0ms..250ms pick 3
+    set mesh-size 2
+    set mesh-max 3
+    set mesh-own 1
+    set wait 2s
+    set fade 60%
+    at 0s publish n0,n9 news every 700ms
+    at 0s publish n5 sport every 1s
+    run 12s
+    """
+  for (second, culprit, mischief) in plot {
+    action = match mischief {
+      :lazy | :faulty | :honest => "{mischief.name} n{culprit}"
+      :half_lazy => "lazy n{culprit} 50%"
+      :half_faulty => "faulty n{culprit} 50%"
+      :slow => "slow n{culprit} 300ms"
+      :very_slow => "slow n{culprit} 3s"
+      :flap => "disconnect n{culprit}\nat {second}.1s reconnect n{culprit}"
+      :leave => "disconnect n{culprit}"
+    }
+
+    text.add("\nat {second}s {action}")
+  }
+
+  text
+}
+
+test "whatever peers do, no invitation goes to a negative score or comes during a wait" (
+  plot: List<(Second, Culprit, Mischief)>,
+  seed: u8,
+) {
+  var parted_at = Map<(Peer, Peer, Topic), Duration>()
+  for entry in played(mischief_script(plot), seed).journal {
+    match entry.decision {
+      :dismissed(one) => parted_at[(entry.node, one.peer, one.topic)] = entry.at
+      :refused(peer, topic, _) => parted_at[(entry.node, peer, topic)] = entry.at
+      :invited(one) => {
+        expect one.score >= 0
+        if parted_at.get((entry.node, one.peer, one.topic)) is some(at) {
+          expect entry.at >= at + 2s
+        }
+      }
+    }
+  }
+}
+
+test "whatever peers do, each delivery earns one credit, and those who do their share lose none" (
+  plot: List<(Second, Culprit, Mischief)>,
+  seed: u8,
+) {
+  // Without fading, any penalty from the run is still there at its end.
+  var network = Network(script.parse("{mischief_script(plot)}\nset fade 0%"), seed)
+  while network.advance() {}
+
+  for number, host in network.hosts {
+    deliveries = network.history.publications.count(one => {
+      one.audience.get(Peer(number)) is some(listener) and listener.delay is not none
+    })
+
+    expect host.node.neighbors.values().sum(one => one.first_deliveries) == deliveries
+
+    for peer, record in host.node.neighbors {
+      if plot.any(step => Peer(step.1) == peer) { continue }
+      expect record.reputation.invalid == 0
+
+      // A node that disconnects loses the answers that were on their way to it.
+      if host.disconnections == 0 { expect record.reputation.missed == 0 }
+    }
+  }
+}
+
+fn expect_mutual_meshes(text: Str, seed: Int) {
+  var network = Network(script.parse(text), seed)
+  while network.advance() {}
+
+  for number, host in network.hosts {
+    for peer, record in host.node.neighbors {
+      mirror = network.host(peer).node.neighbors[Peer(number)]
+      expect Set.of(record.partner_since.keys()) == Set.of(mirror.partner_since.keys())
+    }
+  }
+}
+
+test "once the packets have landed, two nodes agree on whether they're partners" (
+  plot: List<(Second, Culprit, Mischief)>,
+  seed: u8,
+  has_short_wait: Bool,
+) {
+  wait = if has_short_wait { 1ms } else { 2s }
+  expect_mutual_meshes("{mischief_script(plot)}\nset wait {wait}", seed)
+}
+
+test "a rejection that's delayed past the wait doesn't leave a one-sided partnership" {
+  plot: List<(Second, Culprit, Mischief)> = [
+    (1, 2, :slow),
+    (2, 2, :half_lazy),
+    (1, 2, :flap),
+    (1, 1, :half_lazy),
+    (0, 3, :lazy),
+    (1, 4, :very_slow),
+    (1, 0, :very_slow),
+    (2, 2, :flap),
+    (1, 0, :flap),
+  ]
+  expect_mutual_meshes(mischief_script(plot), 0)
+}

@@ -73,6 +73,13 @@ pub table Reason   | text: Str {
 
 pub data Invitation { peer: Peer, topic: Topic, score: Points }
 
+// A node confirms an invitation by sending one back. Usually that changes nothing, but if a
+// rejection crossed the first one, it keeps the partnership from being left one-sided.
+pub type Answer =
+  | accepted  // Send an invitation back.
+  | already_partners
+  | refused(Refusal)  // Send a rejection.
+
 pub data Dismissal {
   peer: Peer,
   topic: Topic,
@@ -158,22 +165,20 @@ pub fn Node.receive_receipt(edit self, from: Peer, id: MessageId, now: Duration)
   @neighbors[from].answer_duty(id, now)
 }
 
-// Accepts the invitation, or returns the reason for refusing it, which has to be sent back.
-pub fn Node.receive_invitation(edit self, from: Peer, topic: Topic, now: Duration) -> Refusal? {
-  claim (result is none) == @neighbors[from].is_partner(topic)
+pub fn Node.receive_invitation(edit self, from: Peer, topic: Topic, now: Duration) -> Answer {
+  claim (result is :refused(_)) == not @neighbors[from].is_partner(topic)
+  claim (result is :already_partners) == (old @neighbors)[from].is_partner(topic)
 
-  // Two nodes' invitations may cross.
-  if @neighbors[from].is_partner(topic) { return none }
+  if @neighbors[from].is_partner(topic) { return :already_partners }
 
-  refusal = @refusal(from, topic, now)
-  if refusal is none {
-    @neighbors[from].admit(topic, now)
-  } else {
+  if @refusal(from, topic, now) is some(refusal) {
     // Both sides wait. If only one did, each could keep inviting the other during its wait.
     @neighbors[from].keep_out(topic, now + @tuning.wait)
+    return :refused(refusal)
   }
 
-  refusal
+  @neighbors[from].admit(topic, now)
+  :accepted
 }
 
 fn Node.refusal(self, peer: Peer, topic: Topic, now: Duration) -> Refusal? {

@@ -15,7 +15,9 @@ fn node_with(neighbors: Int, dialed: Int = 0, seed: Int = 0) -> Node {
 fn Node.mesh(self) -> List<Int> { @partners(news).map(partner => Int(partner.peer)).sorted() }
 
 fn Node.accept_all(edit self, peers: [Int]) {
-  for peer in peers { expect @receive_invitation(Peer(peer), news, 0s) is none }
+  for peer in peers {
+    expect @receive_invitation(Peer(peer), news, 0s) == :accepted
+  }
 }
 
 test "a heartbeat fills the mesh, with dialed neighbors among the partners" (seed: Int) {
@@ -42,18 +44,18 @@ test "a neighbor that rejects the node is replaced, and isn't invited until the 
 test "a full mesh accepts only the neighbors that the node dialed" {
   var node = node_with(8, dialed: 1)
   node.accept_all([1, 2, 3, 4, 5, 6])
-  expect node.receive_invitation(Peer(7), news, 0s) == :mesh_full
-  expect node.receive_invitation(Peer(6), news, 0s) is none
-  expect node.receive_invitation(Peer(0), news, 0s) is none
-  expect node.receive_invitation(Peer(0), sport, 0s) == :not_subscribed
+  expect node.receive_invitation(Peer(7), news, 0s) == :refused(:mesh_full)
+  expect node.receive_invitation(Peer(6), news, 0s) == :already_partners
+  expect node.receive_invitation(Peer(0), news, 0s) == :accepted
+  expect node.receive_invitation(Peer(0), sport, 0s) == :refused(:not_subscribed)
 }
 
 test "an invitation during a wait is refused, and starts the wait again" {
   var node = node_with(1)
   node.receive_rejection(Peer(0), news, 0s)
-  expect node.receive_invitation(Peer(0), news, 9s) == :waiting
+  expect node.receive_invitation(Peer(0), news, 9s) == :refused(:waiting)
   expect node.heartbeat(18s) == Upkeep {}
-  expect node.receive_invitation(Peer(0), news, 19s) is none
+  expect node.receive_invitation(Peer(0), news, 19s) == :accepted
 }
 
 test "a crowd that dials in can't keep out the neighbors that the node chose" (seed: Int) {
@@ -86,7 +88,7 @@ test "the first of two copies that tie earns the credit, and goes on to the othe
 test "a partner that joined after a message came is sent a receipt for it" {
   var node = node_with(2)
   _ = node.receive_message(Peer(0), valid(7), 1s)
-  expect node.receive_invitation(Peer(1), news, each(1s, 2s)) is none
+  expect node.receive_invitation(Peer(1), news, each(1s, 2s)) == :accepted
   expect node.receive_message(Peer(1), valid(7), 3s) == :duplicate(true)
 }
 
@@ -116,7 +118,7 @@ test "rubbish doesn't keep out the real message, and its sender stays out after 
   node.disconnect(Peer(0))
   node.connect(Peer(0), subscriber(true))
   expect node.heartbeat(20s) == Upkeep {}
-  expect node.receive_invitation(Peer(0), news, 20s) == :negative_score
+  expect node.receive_invitation(Peer(0), news, 20s) == :refused(:negative_score)
 }
 
 test "a copy or a receipt does a duty, but silence, lateness and rubbish don't" {
@@ -255,7 +257,7 @@ test "a node agrees with a plain model" (moves: List<Move>, seed: u8) {
       :invite(who, topic) => {
         has_room = model.count(known => known.meshes[topic]) < 3 or model[who].is_dialed
         is_welcome = model[who].meshes[topic] or (model[who].may_join(topic, now) and has_room)
-        expect (node.receive_invitation(Peer(who), Topic(topic), now) is none) == is_welcome
+        expect (node.receive_invitation(Peer(who), Topic(topic), now) is :refused(_)) != is_welcome
         if is_welcome { model[who].meshes[topic] = true } else { model[who].part(topic, now) }
       }
       :reject(who, topic) => {
