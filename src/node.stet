@@ -169,6 +169,9 @@ pub fn Node.receive_invitation(edit self, from: Peer, topic: Topic, now: Duratio
   claim (result is :refused(_)) == not @neighbors[from].is_partner(topic)
   claim (result is :already_partners) == (old @neighbors)[from].is_partner(topic)
 
+  // Nobody invites itself in with a negative score, or during a waiting period.
+  claim if result is :accepted { is_in_good_standing((old @neighbors)[from], topic, now) }
+
   if @neighbors[from].is_partner(topic) { return :already_partners }
 
   if @refusal(from, topic, now) is some(refusal) {
