@@ -29,6 +29,11 @@ if grep -E ' good[0-9]+ +news +(missed|invalid)' out; then
   exit 1
 fi
 
+expect_exit 0 "$PROGRAM" --invitations "$examples/reconnect.mesh"
+expect_line out '^bob +-2.58 .* out of news until 16.666s$'
+expect_line out '^17.353s +cat +refused +bob +news +negative score$'
+expect_line out '^ 30s +100.0%'
+
 printf 'nodes a\nnodes \377\n' > wrong.mesh
 expect_exit 1 "$PROGRAM" wrong.mesh
 expect_line err 'line 2: expected a name'
