@@ -17,4 +17,27 @@
 4. Only one neighbor earns first-delivery credit for a message.
 5. Rubbish is never delivered or passed on, and doesn't keep the real message out.
 6. A node that trims its mesh keeps some partners that it chose itself.
-7. Every dismissal is shown with its true reason, and a peer that does its share isn't blamed.
+7. Every dismissal is shown with its true reason, and a peer that does its share isn't blamed, so
+   long as its link stays up and the round trip fits in the deadline.
+
+## Other rules
+- Messages travel only along meshes. One that's missed isn't fetched later, and a node whose neighbors'
+  meshes are all full may get nothing, even if everyone is honest.
+- Coverage counts every subscriber but the publisher, under the role that it had when the message was
+  published. A message from an offline or faulty publisher counts too.
+- Meshes start empty. First heartbeats are spread evenly over one heartbeat, in the order that the nodes
+  were declared, so a message that's published before they're over may not get far.
+- Steps at the same time run in the order of their lines, and before any packet or heartbeat at that time.
+- When the run ends, steps and heartbeats stop, but packets on their way still arrive. A step after the
+  end is a mistake in the script.
+- A node has one behavior at a time. A lazy node still sends its own messages, and only subscribers publish.
+- Two nodes have at most one link, which is the first that the script gives them.
+- Disconnecting ends partnerships, with no dismissal and no wait, and loses the packets on those links.
+  Duties still stand, so either side may be charged for an answer that was lost.
+- Refusing an invitation during a wait starts the wait again, so it may end later than a dismissal's line says.
+- Any score below zero is negative, even -0.01. Fading rounds down, so unless `fade` is 0% every penalty
+  ends. At the defaults, one invalid message keeps a neighbor out for nearly two minutes.
+- A valid message is accepted, and earns credit, whatever its sender's score.
+- If the two penalties are equal, the reason given is invalid messages. Equal scores are ranked by lot.
+- A node remembers every neighbor and every message for the whole run.
+- `fade` is at most 99%, and a setting in points is at most 1,000,000. The clock stops at about 36,000 years.
