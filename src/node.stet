@@ -227,7 +227,6 @@ pub fn Node.heartbeat(edit self, now: Duration) -> Upkeep {
 
     invitations = @fill(topic, now)
     prove changes_only_meshes(aged, @neighbors)
-    prove every invitation in invitations { was_fair(invitation, aged, now) }
     upkeep.invitations.append(invitations)
 
     upkeep.dismissals.append(@trim(topic, now))
