@@ -36,7 +36,7 @@
   Duties still stand, so either side may be charged for an answer that was lost.
 - Refusing an invitation during a wait starts the wait again, so it may end later than a dismissal's line says.
 - Any score below zero is negative, even -0.01. Fading rounds down, so unless `fade` is 0% every penalty
-  ends. At the defaults, one invalid message keeps a neighbor out for nearly two minutes.
+  ends. At the defaults, one invalid message keeps a neighbor out for about 100 seconds.
 - A valid message is accepted, and earns credit, whatever its sender's score.
 - If the two penalties are equal, the reason given is invalid messages. Equal scores are ranked by lot.
 - A node remembers every neighbor and every message for the whole run.
