@@ -1,7 +1,7 @@
 // All that a node knows about one neighbor. The record outlives the connection, and only this
 // module can change it. Times are counted from the start of the run.
 import ./ids { MessageId, Topic }
-import ./reputation { Reputation }
+import ./reputation { Reputation, fades_to }
 import ./tuning { Tuning }
 
 pub data Connection {
@@ -35,6 +35,20 @@ pub spec fn keeps_waits(before: Neighbor, after: Neighbor) -> Bool {
 pub spec fn keeps_penalties(before: Neighbor, after: Neighbor) -> Bool {
   after.reputation.missed >= before.reputation.missed
     and after.reputation.invalid >= before.reputation.invalid
+}
+
+// Credit and penalties fade by the set share, and each overdue duty is charged and closed. None of
+// this depends on whether the neighbor is connected.
+pub spec fn ages_once(before: Neighbor, after: Neighbor, now: Duration, tuning: Tuning) -> Bool {
+  was = before.reputation
+  charge = tuning.missed_penalty.units * before.duties.count((_, deadline) => deadline < now)
+  fades_to(was.credit.units, after.reputation.credit.units, tuning.fade)
+    and fades_to(was.invalid.units, after.reputation.invalid.units, tuning.fade)
+    and fades_to(was.missed.units, after.reputation.missed.units - charge, tuning.fade)
+    and identical(
+      after.duties.entry_list(),
+      before.duties.entry_list().filter(duty => duty.value >= now),
+    )
 }
 
 pub spec fn admits_fairly(before: Neighbor, after: Neighbor) -> Bool {
@@ -120,6 +134,8 @@ pub fn Neighbor.answer_duty(edit self, id: MessageId, now: Duration) {
 
 // Lets one heartbeat pass: old behavior fades, and then overdue duties count as missed.
 pub fn Neighbor.age(edit self, now: Duration, tuning: Tuning) {
+  claim ages_once(old self, self, now, tuning)
+
   @reputation.fade(tuning.fade)
   @reputation.penalize_missed(@duties.count((_, deadline) => deadline < now), tuning)
   @duties.retain((_, deadline) => deadline >= now)

@@ -152,6 +152,39 @@ test "a dismissed node gains nothing by reconnecting" {
   expect invited_again.map(entry => entry.at) == [13s]
 }
 
+fn flapping(name: Str) -> Text {
+  List
+    .filled_by(140, n => "at {n + 4}.2s disconnect {name}\nat {n + 4}.7s reconnect {name}")
+    .join("\n")
+}
+
+test "a penalty fades at the same pace through a long absence, or through many reconnections" {
+  absence = each(
+    "",
+    "at 3.5s disconnect b",
+    "at 3.5s disconnect a",
+    "at 3.5s disconnect b\nat 149.5s reconnect b",
+    flapping("a"),
+    flapping("b"),
+  )
+
+  // At a's heartbeats from 3s to 150s, the penalty fades 148 times.
+  history = played("""
+    {chain}
+    set fade 1%
+    set invalid-penalty 1000
+    at 1s faulty b
+    at 2s publish b news
+    {absence}
+    at 150.5s show a
+    run 151s
+    """)
+
+  var hundredths = 100_000
+  for _ in 0..148 { hundredths = hundredths * 99 / 100 }
+  expect history.snapshots[0].neighbors[Peer(1)].reputation.invalid.units == hundredths
+}
+
 // Generated scripts for ten nodes, in which only n0 to n4 ever do anything wrong.
 type Culprit = Int where 0 <= it <= 4
 type Second = Int where 0 <= it <= 9

@@ -3,8 +3,8 @@
 import random
 import ./ids { MessageId, Peer, Topic }
 import ./neighbor {
-  Connection, Neighbor, Refusal, admits_fairly, has_waited, is_in_good_standing, keeps_penalties,
-  keeps_waits,
+  Connection, Neighbor, Refusal, admits_fairly, ages_once, has_waited, is_in_good_standing,
+  keeps_penalties, keeps_waits,
 }
 import ./reputation { Reputation }
 import ./selection { Candidate, count_dialed, select }
@@ -24,12 +24,22 @@ pub type Node {
     }
   }
 
-  // Only time makes a penalty smaller.
+  // Only time makes a penalty smaller, and heartbeat says by how much.
   claim every method except [heartbeat] {
     every peer, before in old @neighbors {
       @neighbors.get(peer) is some(after) and keeps_penalties(before, after)
     }
   }
+
+  // Only messages, receipts and time touch a score or a duty. So reconnecting escapes neither.
+  claim every method except [heartbeat, receive_message, receive_receipt, record_sent] {
+    every peer, before in old @neighbors {
+      @neighbors.get(peer) is some(after) and keeps_account(before, after)
+    }
+  }
+
+  // The settings and the subscriptions that the other claims go by never change.
+  claim every method { @tuning == old @tuning and identical(@topics, old @topics) }
 
   // Nobody becomes a partner with a negative score, or during a waiting period.
   claim every method {
@@ -50,6 +60,10 @@ pub type Node {
   claim every method {
     every id, _ in old @seen { @seen.has(id) }
   }
+
+spec fn keeps_account(before: Neighbor, after: Neighbor) -> Bool {
+  after.reputation == before.reputation and identical(after.duties, before.duties)
+}
 
 spec fn earns_nothing(earlier: Neighbor?, after: Neighbor) -> Bool {
   before = earlier else return after.first_deliveries == 0 and after.reputation.credit == 0
@@ -210,6 +224,11 @@ pub fn Node.heartbeat(edit self, now: Duration) -> Upkeep {
       and has_waited(invited, invitation.topic, now)
   }
 
+  // Every record ages by just one heartbeat, whether its neighbor is here or away.
+  claim every peer, before in old @neighbors {
+    @neighbors.get(peer) is some(after) and ages_once(before, after, now, @tuning)
+  }
+
   for _, edit neighbor in @neighbors { neighbor.age(now, @tuning) }
 
   spec aged = @neighbors
@@ -318,7 +337,7 @@ spec fn was_fair(invitation: Invitation, neighbors: Map<Peer, Neighbor>, now: Du
 spec fn changes_only_meshes(earlier: Map<Peer, Neighbor>, later: Map<Peer, Neighbor>) -> Bool {
   every peer, _ in later { earlier.has(peer) } and every peer, before in earlier {
     later.get(peer) is some(after)
-      and after.reputation == before.reputation
+      and keeps_account(before, after)
       and after.first_deliveries == before.first_deliveries
       and keeps_waits(before, after)
       and admits_fairly(before, after)

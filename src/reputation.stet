@@ -30,17 +30,24 @@ pub fn Reputation.penalize_missed(edit self, duties: Size, tuning: Tuning) {
 pub fn Reputation.penalize_invalid(edit self, tuning: Tuning) { @invalid += tuning.invalid_penalty }
 
 pub fn Reputation.fade(edit self, percent: FadePercent) {
+  // Rounding never turns a good score into a negative one.
+  claim if not (old self).is_negative() { not @is_negative() }
+
   @credit = faded(@credit, percent)
   @missed = faded(@missed, percent)
   @invalid = faded(@invalid, percent)
 }
 
 fn faded(amount: Amount, percent: FadePercent) -> Amount {
-  // It loses the given share, and less than a hundredth of a point more.
-  claim result.units * 100 <= amount.units * (100 - percent) < (result.units + 1) * 100
+  claim fades_to(amount.units, result.units, percent)
 
   // Rounding down means that every penalty reaches zero in the end.
   claim if percent > 0 and amount > 0 { result < amount }
 
   amount.mul_div(100 - percent, 100, :floor) else never
+}
+
+// An amount, in hundredths of a point, loses the given share and less than one hundredth more.
+pub spec fn fades_to(before: Int, after: Int, percent: Int) -> Bool {
+  after * 100 <= before * (100 - percent) < (after + 1) * 100
 }
