@@ -143,6 +143,36 @@ test "trimming keeps the most useful partners beside the dialed ones" (seed: Int
   expect node.mesh() == [0, 1, 3, 6]
 }
 
+test "a heartbeat invites the best scores, and the best dialed ones for the kept places" (
+  seed: Int,
+) {
+  // Neighbors 0 to 3 are dialed. Each was first with this many messages.
+  firsts = [1, 3, 0, 2, 5, 0, 8, 4, 7, 6]
+  var node = node_with(10, dialed: 4, seed: seed)
+  for peer, count in firsts {
+    for n in 0..count {
+      _ = node.receive_message(Peer(peer), valid(peer * 10 + n), 0s)
+    }
+  }
+
+  expect node.heartbeat(1s).invitations.map(one => (Int(one.peer), one.score.units))
+    == [(6, 760), (8, 665), (1, 285), (3, 190)]
+
+  // The dialed partners are enough now, so a free place goes to the best of all.
+  node.receive_rejection(Peer(8), news, 1s)
+  expect node.heartbeat(2s).invitations.map(one => Int(one.peer)) == [9]
+}
+
+test "a heartbeat draws lots among equal scores" {
+  meshes = List.filled_by(30, seed => {
+    var node = node_with(8, seed: seed)
+    _ = node.heartbeat(0s)
+    node.mesh()
+  })
+
+  for peer in 0..8 { expect 0 < meshes.count(mesh => mesh.has(peer)) < 30 }
+}
+
 // A plain model of one neighbor, written from README.md. Points are in hundredths.
 data Known {
   is_up: Bool = true,
@@ -182,8 +212,19 @@ type Move =
   | message(Who, Who, Bool)
   | receipt(Who, Who)
 
+// A better score may only lose to the one dialed partner that the model's settings keep a place
+// for.
+fn expect_best(model: [Known], winners: [Known], losers: [Known], topic: Int) {
+  own = model.count(known => known.meshes[topic] and known.is_dialed)
+  for winner in winners {
+    for loser in losers.filter(known => known.score() > winner.score()) {
+      expect winner.is_dialed and not loser.is_dialed and own == 1
+    }
+  }
+}
+
 // Checks one topic's share of a heartbeat, and applies it to the model. Ties make the choices
-// random, so this checks who may be chosen and how many, and not exactly who.
+// random, so this checks how many are chosen and that none is outranked, and not exactly who.
 fn follow_upkeep(edit model: List<Known>, upkeep: Upkeep, topic: Int, now: Duration) {
   dismissals = upkeep.dismissals.filter(one => one.topic == Topic(topic))
   for number, edit known in model {
@@ -207,8 +248,12 @@ fn follow_upkeep(edit model: List<Known>, upkeep: Upkeep, topic: Int, now: Durat
   for invitation in invitations {
     edit known = model[Int(invitation.peer)]
     expect known.may_join(topic, now) and not known.meshes[topic]
+    expect invitation.score.units == known.score()
     known.meshes[topic] = true
   }
+
+  left_out = model.filter(known => not known.meshes[topic] and known.may_join(topic, now))
+  expect_best(model, invitations.map(one => model[Int(one.peer)]), left_out, topic)
 
   filled = size + invitations.size
   spares = dismissals.filter(one => one.reason == :surplus)
@@ -217,6 +262,9 @@ fn follow_upkeep(edit model: List<Known>, upkeep: Upkeep, topic: Int, now: Durat
     expect model[Int(spare.peer)].meshes[topic]
     model[Int(spare.peer)].part(topic, now)
   }
+
+  kept = model.filter(known => known.meshes[topic])
+  expect_best(model, kept, spares.map(one => model[Int(one.peer)]), topic)
 
   if own > 0 or own_due > 0 {
     expect model.any(known => known.meshes[topic] and known.is_dialed)

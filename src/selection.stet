@@ -21,6 +21,20 @@ pub fn select(
   claim every one in result.chosen { (old candidates).has(one) }
   claim every one in result.passed_over { (old candidates).has(one) }
 
+  // Each candidate is either chosen or passed over.
+  claim is_permutation(result.chosen + result.passed_over, old candidates)
+  claim every one in old candidates { result.chosen.has(one) or result.passed_over.has(one) }
+
+  // A better score loses only to a dialed neighbor that's needed for a reserved place.
+  claim every winner in result.chosen {
+    every loser in result.passed_over {
+      winner.score >= loser.score
+        or (winner.is_dialed
+          and not loser.is_dialed
+          and result.chosen.count(one => one.is_dialed) <= reserved)
+    }
+  }
+
   // However well the others score, they can't crowd out the neighbors that this node chose.
   claim result.chosen.count(one => one.is_dialed)
     >= min(reserved, (old candidates).count(one => one.is_dialed))
@@ -44,6 +58,27 @@ pub fn select(
     invariant selection.chosen.count(one => one.is_dialed) + reserved_left >= owed
     invariant selection.chosen.size + reserved_left + open_left == max(places, owed)
     invariant selection.chosen.size <= at and (open_left == 0 or selection.chosen.size == at)
+    invariant is_permutation(selection.chosen + selection.passed_over, candidates[..at])
+    invariant every one in candidates[..at] {
+      selection.chosen.has(one) or selection.passed_over.has(one)
+    }
+
+    invariant selection.passed_over.is_empty() or open_left == 0
+    invariant reserved_left == 0
+      or selection.chosen.count(one => one.is_dialed) + reserved_left == owed
+    invariant reserved_left == 0 or every loser in selection.passed_over { not loser.is_dialed }
+    invariant every winner in selection.chosen {
+      every later in candidates[at..] { winner.score >= later.score }
+    }
+
+    invariant every winner in selection.chosen {
+      every loser in selection.passed_over {
+        winner.score >= loser.score
+          or (winner.is_dialed
+            and not loser.is_dialed
+            and selection.chosen.count(one => one.is_dialed) + reserved_left == owed)
+      }
+    }
 
     if candidate.is_dialed and reserved_left > 0 {
       reserved_left -= 1
