@@ -2,6 +2,9 @@
 // happened and when, and returns what the node has to send.
 import random
 import ./ids { MessageId, Peer, Topic }
+import ./mesh {
+  is_available, is_left_out, keeps_mesh, keeps_other_meshes, keeps_own, own_count, partner_count,
+}
 import ./neighbor {
   Connection, Neighbor, Refusal, admits_fairly, ages_once, has_waited, is_in_good_standing,
   keeps_penalties, keeps_waits,
@@ -116,9 +119,33 @@ pub fn Node.connect(edit self, peer: Peer, take connection: Connection) {
 pub fn Node.disconnect(edit self, peer: Peer) { @neighbors[peer].disconnect() }
 
 pub fn Node.partners(self, topic: Topic) -> List<Candidate> {
-  @neighbors.filter_map((peer, neighbor) => {
+  claim every one in result {
+    @neighbors.get(one.peer) is some(known) and known.is_partner(topic) and describes(one, known)
+  }
+
+  claim every peer, known in @neighbors {
+    if known.is_partner(topic) {
+      any one in result { one.peer == peer }
+    }
+  }
+
+  claim result.all_distinct(one => one.peer)
+  claim result.size == partner_count(@neighbors, topic)
+  claim result.count(one => one.is_dialed) == own_count(@neighbors, topic)
+
+  partners = @neighbors.filter_map((peer, neighbor) => {
     if neighbor.is_partner(topic) { as_candidate(peer, neighbor) } else { none }
   })
+
+  spec records = @neighbors.entry_list().filter(entry => entry.value.is_partner(topic))
+  prove partners.size == records.size
+  prove every i in 0..records.size { partners[i].is_dialed == records[i].value.is_dialed() }
+  prove partners.count(one => one.is_dialed) == records.count(entry => entry.value.is_dialed())
+  partners
+}
+
+spec fn describes(candidate: Candidate, neighbor: Neighbor) -> Bool {
+  candidate.score == neighbor.reputation.score() and candidate.is_dialed == neighbor.is_dialed()
 }
 
 fn as_candidate(peer: Peer, neighbor: Neighbor) -> Candidate {
@@ -229,37 +256,73 @@ pub fn Node.heartbeat(edit self, now: Duration) -> Upkeep {
     @neighbors.get(peer) is some(after) and ages_once(before, after, now, @tuning)
   }
 
+  // However the others score, it keeps the places for the neighbors that it chose itself.
+  claim every topic in @topics { keeps_own(old @neighbors, @neighbors, topic, now, @tuning) }
+
   for _, edit neighbor in @neighbors { neighbor.age(now, @tuning) }
 
   spec aged = @neighbors
   prove every peer, before in old @neighbors {
-    aged.get(peer) is some(after) and identical(after.waits_until, before.waits_until)
+    aged.get(peer) is some(after)
+      and identical(after.waits_until, before.waits_until)
+      and identical(after.partner_since, before.partner_since)
+      and identical(after.connection, before.connection)
   }
 
   var upkeep = Upkeep {}
-  for topic in @topics.keys() {
+  topics = @topics.keys()
+  for at, topic in topics {
     invariant changes_only_meshes(aged, @neighbors)
     invariant every invitation in upkeep.invitations { was_fair(invitation, aged, now) }
+    invariant every i in at..topics.size { keeps_mesh(aged, @neighbors, topics[i]) }
+    invariant every i in 0..at { keeps_own(aged, @neighbors, topics[i], now, @tuning) }
 
-    upkeep.dismissals.append(@dismiss_negative(topic, now))
-    prove changes_only_meshes(aged, @neighbors)
-
-    invitations = @fill(topic, now)
-    prove changes_only_meshes(aged, @neighbors)
-    upkeep.invitations.append(invitations)
-
-    upkeep.dismissals.append(@trim(topic, now))
+    changes = @mend(topic, now)
+    upkeep.invitations.extend(changes.invitations)
+    upkeep.dismissals.extend(changes.dismissals)
   }
 
   upkeep
 }
 
+fn Node.mend(edit self, topic: Topic, now: Duration) -> Upkeep {
+  claim changes_only_meshes(old @neighbors, @neighbors)
+  claim keeps_other_meshes(old @neighbors, @neighbors, topic)
+  claim every invitation in result.invitations { was_fair(invitation, old @neighbors, now) }
+  claim keeps_own(old @neighbors, @neighbors, topic, now, @tuning)
+
+  culprits = @dismiss_negative(topic, now)
+  invitations = @fill(topic, now)
+  prove changes_only_meshes(old @neighbors, @neighbors)
+  spares = @trim(topic, now)
+  Upkeep { invitations, dismissals: culprits + spares }
+}
+
 fn Node.dismiss_negative(edit self, topic: Topic, now: Duration) -> List<Dismissal> {
   claim changes_only_meshes(old @neighbors, @neighbors)
+  claim keeps_other_meshes(old @neighbors, @neighbors, topic)
+  claim every peer, before in old @neighbors {
+    if before.is_partner(topic) and before.reputation.is_negative() {
+      not @neighbors[peer].is_partner(topic)
+    } else {
+      identical(@neighbors[peer], before)
+    }
+  }
 
   var dismissals = List<Dismissal>()
-  for partner in @partners(topic) {
+  partners = @partners(topic)
+  for at, partner in partners {
     invariant changes_only_meshes(old @neighbors, @neighbors)
+    invariant keeps_other_meshes(old @neighbors, @neighbors, topic)
+    invariant every peer, before in old @neighbors {
+      (before.is_partner(topic) and before.reputation.is_negative())
+        or identical(@neighbors[peer], before)
+    }
+
+    invariant every i in 0..at {
+      not (@neighbors[partners[i].peer].is_partner(topic)
+        and @neighbors[partners[i].peer].reputation.is_negative())
+    }
 
     if misconduct(@neighbors[partner.peer].reputation) is some(reason) {
       dismissals.push(@dismiss(partner.peer, topic, reason, now))
@@ -284,35 +347,113 @@ fn misconduct(reputation: Reputation) -> Reason? {
 // An invited neighbor is a partner at once, and stays one unless it refuses.
 fn Node.fill(edit self, topic: Topic, now: Duration) -> List<Invitation> {
   claim changes_only_meshes(old @neighbors, @neighbors)
+  claim keeps_other_meshes(old @neighbors, @neighbors, topic)
   claim every invitation in result { was_fair(invitation, old @neighbors, now) }
+  claim keeps_own(old @neighbors, @neighbors, topic, now, @tuning)
 
   partners = @partners(topic)
   places = max(@tuning.mesh_size - partners.size, 0)
   reserved = max(@tuning.mesh_own - count_dialed(partners), 0)
-  candidates = @neighbors.filter_map((peer, neighbor) => {
-    is_eligible = not neighbor.is_partner(topic) and neighbor.refusal(topic, now) is none
-    if is_eligible { as_candidate(peer, neighbor) } else { none }
-  })
+  selection = select(@candidates(topic, now), places, reserved, edit @rng)
 
   var invitations = List<Invitation>()
-  for chosen in select(candidates, places, reserved, edit @rng).chosen {
-    @neighbors[chosen.peer].admit(topic, now)
+  for at, chosen in selection.chosen {
+    invariant changes_only_meshes(old @neighbors, @neighbors)
+    invariant keeps_other_meshes(old @neighbors, @neighbors, topic)
+    invariant every invitation in invitations { was_fair(invitation, old @neighbors, now) }
+    invariant every peer, before in old @neighbors {
+      @neighbors[peer].is_partner(topic)
+        == (before.is_partner(topic) or any i in 0..at { selection.chosen[i].peer == peer })
+    }
+
+    invariant every i in at..selection.chosen.size {
+      identical(@neighbors[selection.chosen[i].peer], (old @neighbors)[selection.chosen[i].peer])
+    }
+
+    invariant own_count(@neighbors, topic)
+      == own_count(old @neighbors, topic) + selection.chosen[..at].count(one => one.is_dialed)
+
+    @admit(chosen.peer, topic, now)
     invitations.push(Invitation { peer: chosen.peer, topic, score: chosen.score })
   }
 
   invitations
 }
 
+fn Node.admit(edit self, peer: Peer, topic: Topic, now: Duration) {
+  proved require @neighbors.get(peer) is some(known)
+    and is_in_good_standing(known, topic, now)
+    and not known.is_partner(topic)
+  claim changes_only_meshes(old @neighbors, @neighbors)
+  claim keeps_other_meshes(old @neighbors, @neighbors, topic)
+  claim @neighbors[peer].is_partner(topic)
+  claim every other, before in old @neighbors {
+    other == peer or identical(@neighbors[other], before)
+  }
+
+  claim partner_count(@neighbors, topic) == partner_count(old @neighbors, topic) + 1
+  claim own_count(@neighbors, topic)
+    == own_count(old @neighbors, topic) + Int((old @neighbors)[peer].is_dialed())
+
+  @neighbors[peer].admit(topic, now)
+}
+
+// Returns the neighbors that could be invited.
+fn Node.candidates(self, topic: Topic, now: Duration) -> List<Candidate> {
+  claim every one in result {
+    @neighbors.get(one.peer) is some(known)
+      and is_available(known, topic, now)
+      and not known.reputation.is_negative()
+      and describes(one, known)
+  }
+
+  claim every peer, known in @neighbors {
+    if is_available(known, topic, now) and not known.reputation.is_negative() {
+      any one in result { one.peer == peer }
+    }
+  }
+
+  claim result.all_distinct(one => one.peer)
+
+  @neighbors.filter_map((peer, neighbor) => {
+    is_eligible = not neighbor.is_partner(topic) and neighbor.refusal(topic, now) is none
+    if is_eligible { as_candidate(peer, neighbor) } else { none }
+  })
+}
+
 fn Node.trim(edit self, topic: Topic, now: Duration) -> List<Dismissal> {
   claim changes_only_meshes(old @neighbors, @neighbors)
+  claim keeps_other_meshes(old @neighbors, @neighbors, topic)
+  claim own_count(@neighbors, topic) >= min(own_count(old @neighbors, topic), @tuning.mesh_own)
+  claim every peer, before in old @neighbors {
+    if before.is_dialed() and before.is_partner(topic) and not @neighbors[peer].is_partner(topic) {
+      own_count(@neighbors, topic) >= @tuning.mesh_own
+    }
+  }
 
   partners = @partners(topic)
   if partners.size <= @tuning.mesh_max { return [] }
 
+  selection = select(partners, @tuning.mesh_size, @tuning.mesh_own, edit @rng)
   var dismissals = List<Dismissal>()
-  for spare in select(partners, @tuning.mesh_size, @tuning.mesh_own, edit @rng).passed_over {
+  for at, spare in selection.passed_over {
     invariant changes_only_meshes(old @neighbors, @neighbors)
+    invariant keeps_other_meshes(old @neighbors, @neighbors, topic)
+    invariant every peer, before in old @neighbors {
+      @neighbors[peer].is_partner(topic)
+        == (before.is_partner(topic)
+          and not any i in 0..at { selection.passed_over[i].peer == peer })
+    }
 
+    invariant own_count(@neighbors, topic)
+      == own_count(old @neighbors, topic) - selection.passed_over[..at].count(one => one.is_dialed)
+
+    prove (old @neighbors).get(spare.peer) is some(known)
+      and known.is_partner(topic)
+      and known.is_dialed() == spare.is_dialed
+    prove every i in 0..at { selection.passed_over[i].peer != spare.peer }
+    prove @neighbors[spare.peer].is_partner(topic)
+      and @neighbors[spare.peer].is_dialed() == spare.is_dialed
     dismissals.push(@dismiss(spare.peer, topic, :surplus, now))
   }
 
@@ -321,6 +462,17 @@ fn Node.trim(edit self, topic: Topic, now: Duration) -> List<Dismissal> {
 
 fn Node.dismiss(edit self, peer: Peer, topic: Topic, reason: Reason, now: Duration) -> Dismissal {
   claim changes_only_meshes(old @neighbors, @neighbors)
+  claim keeps_other_meshes(old @neighbors, @neighbors, topic)
+  claim not @neighbors[peer].is_partner(topic)
+  claim every other, before in old @neighbors {
+    other == peer or identical(@neighbors[other], before)
+  }
+
+  claim partner_count(@neighbors, topic)
+    == partner_count(old @neighbors, topic) - Int((old @neighbors)[peer].is_partner(topic))
+  claim own_count(@neighbors, topic)
+    == own_count(old @neighbors, topic)
+      - Int((old @neighbors)[peer].is_partner(topic) and (old @neighbors)[peer].is_dialed())
 
   edit neighbor = @neighbors[peer]
   neighbor.keep_out(topic, now + @tuning.wait)
@@ -337,6 +489,7 @@ spec fn was_fair(invitation: Invitation, neighbors: Map<Peer, Neighbor>, now: Du
 spec fn changes_only_meshes(earlier: Map<Peer, Neighbor>, later: Map<Peer, Neighbor>) -> Bool {
   every peer, _ in later { earlier.has(peer) } and every peer, before in earlier {
     later.get(peer) is some(after)
+      and identical(after.connection, before.connection)
       and keeps_account(before, after)
       and after.first_deliveries == before.first_deliveries
       and keeps_waits(before, after)

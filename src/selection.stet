@@ -24,6 +24,9 @@ pub fn select(
   // Each candidate is either chosen or passed over.
   claim is_permutation(result.chosen + result.passed_over, old candidates)
   claim every one in old candidates { result.chosen.has(one) or result.passed_over.has(one) }
+  claim if (old candidates).all_distinct(one => one.peer) {
+    result.chosen.all_distinct(one => one.peer) and result.passed_over.all_distinct(one => one.peer)
+  }
 
   // A better score loses only to a dialed neighbor that's needed for a reserved place.
   claim every winner in result.chosen {
@@ -38,6 +41,12 @@ pub fn select(
   // However well the others score, they can't crowd out the neighbors that this node chose.
   claim result.chosen.count(one => one.is_dialed)
     >= min(reserved, (old candidates).count(one => one.is_dialed))
+
+  claim result.chosen.count(one => one.is_dialed) + result.passed_over.count(one => one.is_dialed)
+    == (old candidates).count(one => one.is_dialed)
+  claim every loser in result.passed_over {
+    if loser.is_dialed { result.chosen.count(one => one.is_dialed) >= reserved }
+  }
 
   // No place is left empty while there's a candidate for it, and none is added but a reserved one.
   claim result.chosen.size == max(
@@ -63,6 +72,9 @@ pub fn select(
       selection.chosen.has(one) or selection.passed_over.has(one)
     }
 
+    invariant selection.chosen.count(one => one.is_dialed)
+        + selection.passed_over.count(one => one.is_dialed)
+      == candidates[..at].count(one => one.is_dialed)
     invariant selection.passed_over.is_empty() or open_left == 0
     invariant reserved_left == 0
       or selection.chosen.count(one => one.is_dialed) + reserved_left == owed
