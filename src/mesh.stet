@@ -2,6 +2,7 @@
 // are the node's records of its neighbors before and after a change.
 import ./ids { Peer, Topic }
 import ./neighbor { Neighbor, has_waited }
+import ./reputation { exact_score }
 import ./tuning { Tuning }
 
 pub type Neighbors = Map<Peer, Neighbor>
@@ -47,17 +48,83 @@ pub spec fn keeps_own(
   }
 }
 
-// The same neighbors have the same place in the topic's mesh, and the same wait for it.
-pub spec fn keeps_mesh(earlier: Neighbors, later: Neighbors, topic: Topic) -> Bool {
-  partner_count(later, topic) == partner_count(earlier, topic)
-    and own_count(later, topic) == own_count(earlier, topic)
-    and every peer, before in earlier {
-      later.get(peer) is some(after)
-        and after.is_partner(topic) == before.is_partner(topic)
-        and after.waits_until.get(topic) == before.waits_until.get(topic)
-    }
+// It scores at least as well, or it's needed for a kept place that the other couldn't take.
+pub spec fn outranks(winner: Neighbor, loser: Neighbor, own: Int, tuning: Tuning) -> Bool {
+  exact_score(winner.reputation) >= exact_score(loser.reputation)
+    or (winner.is_dialed() and not loser.is_dialed() and own <= tuning.mesh_own)
 }
 
-pub spec fn keeps_other_meshes(earlier: Neighbors, later: Neighbors, topic: Topic) -> Bool {
-  every other: Topic { other == topic or keeps_mesh(earlier, later, other) }
+// Each partner outranks whoever is left out, though one that was there already needn't make way for
+// an outsider.
+pub spec fn prefers_best(
+  earlier: Neighbors,
+  later: Neighbors,
+  topic: Topic,
+  now: Duration,
+  tuning: Tuning,
+) -> Bool {
+  every winner, won in later {
+    every loser, lost in later {
+      if won.is_partner(topic)
+          and earlier.get(winner) is some(winner_was)
+          and earlier.get(loser) is some(loser_was)
+          and is_left_out(loser_was, lost, topic, now) {
+        outranks(won, lost, own_count(later, topic), tuning)
+          or (winner_was.is_partner(topic) and not loser_was.is_partner(topic))
+      }
+    }
+  }
+}
+
+// Nobody is left out of a mesh that's short of mesh_size.
+pub spec fn leaves_no_gap(
+  earlier: Neighbors,
+  later: Neighbors,
+  topic: Topic,
+  now: Duration,
+  tuning: Tuning,
+) -> Bool {
+  every peer, after in later {
+    if earlier.get(peer) is some(before) and is_left_out(before, after, topic, now) {
+      partner_count(later, topic) >= tuning.mesh_size
+    }
+  }
+}
+
+// Past mesh_size, a neighbor is only brought in for a kept place.
+pub spec fn adds_no_spare(
+  earlier: Neighbors,
+  later: Neighbors,
+  topic: Topic,
+  tuning: Tuning,
+) -> Bool {
+  every peer, after in later {
+    if earlier.get(peer) is some(before)
+        and after.is_partner(topic)
+        and not before.is_partner(topic) {
+      partner_count(later, topic) <= tuning.mesh_size
+        or (after.is_dialed() and own_count(later, topic) <= tuning.mesh_own)
+    }
+  }
+}
+
+// A script can't set mesh_max below the other two, so for any run this limit is mesh_max.
+pub spec fn is_within_limit(neighbors: Neighbors, topic: Topic, tuning: Tuning) -> Bool {
+  partner_count(neighbors, topic) <= max(tuning.mesh_max, max(tuning.mesh_size, tuning.mesh_own))
+}
+
+// All that a heartbeat promises of one topic's mesh.
+pub spec fn is_mended(
+  earlier: Neighbors,
+  later: Neighbors,
+  topic: Topic,
+  now: Duration,
+  tuning: Tuning,
+) -> Bool {
+  opaque
+  keeps_own(earlier, later, topic, now, tuning)
+    and prefers_best(earlier, later, topic, now, tuning)
+    and leaves_no_gap(earlier, later, topic, now, tuning)
+    and adds_no_spare(earlier, later, topic, tuning)
+    and is_within_limit(later, topic, tuning)
 }

@@ -37,6 +37,10 @@ pub spec fn keeps_penalties(before: Neighbor, after: Neighbor) -> Bool {
     and after.reputation.invalid >= before.reputation.invalid
 }
 
+pub spec fn keeps_account(before: Neighbor, after: Neighbor) -> Bool {
+  after.reputation == before.reputation and identical(after.duties, before.duties)
+}
+
 // Credit and penalties fade by the set share, and each overdue duty is charged and closed. None of
 // this depends on whether the neighbor is connected.
 pub spec fn ages_once(before: Neighbor, after: Neighbor, now: Duration, tuning: Tuning) -> Bool {

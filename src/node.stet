@@ -2,14 +2,15 @@
 // happened and when, and returns what the node has to send.
 import random
 import ./ids { MessageId, Peer, Topic }
-import ./mesh {
-  is_available, is_left_out, keeps_mesh, keeps_other_meshes, keeps_own, own_count, partner_count,
+import ./mending {
+  changes_only_meshes, is_culled, is_filled, is_trimmed, keeps_mesh, keeps_other_meshes,
 }
+import ./mesh { is_available, is_left_out, is_mended, own_count, partner_count }
 import ./neighbor {
   Connection, Neighbor, Refusal, admits_fairly, ages_once, has_waited, is_in_good_standing,
-  keeps_penalties, keeps_waits,
+  keeps_account, keeps_penalties, keeps_waits,
 }
-import ./reputation { Reputation }
+import ./reputation { Reputation, exact_score }
 import ./selection { Candidate, count_dialed, select }
 import ./tuning { Points, Tuning }
 
@@ -63,10 +64,6 @@ pub type Node {
   claim every method {
     every id, _ in old @seen { @seen.has(id) }
   }
-
-spec fn keeps_account(before: Neighbor, after: Neighbor) -> Bool {
-  after.reputation == before.reputation and identical(after.duties, before.duties)
-}
 
 spec fn earns_nothing(earlier: Neighbor?, after: Neighbor) -> Bool {
   before = earlier else return after.first_deliveries == 0 and after.reputation.credit == 0
@@ -145,7 +142,8 @@ pub fn Node.partners(self, topic: Topic) -> List<Candidate> {
 }
 
 spec fn describes(candidate: Candidate, neighbor: Neighbor) -> Bool {
-  candidate.score == neighbor.reputation.score() and candidate.is_dialed == neighbor.is_dialed()
+  candidate.score.units == exact_score(neighbor.reputation)
+    and candidate.is_dialed == neighbor.is_dialed()
 }
 
 fn as_candidate(peer: Peer, neighbor: Neighbor) -> Candidate {
@@ -256,8 +254,8 @@ pub fn Node.heartbeat(edit self, now: Duration) -> Upkeep {
     @neighbors.get(peer) is some(after) and ages_once(before, after, now, @tuning)
   }
 
-  // However the others score, it keeps the places for the neighbors that it chose itself.
-  claim every topic in @topics { keeps_own(old @neighbors, @neighbors, topic, now, @tuning) }
+  // Each mesh keeps its places for dialed neighbors, gets the best scores, and has the right size.
+  claim every topic in @topics { is_mended(old @neighbors, @neighbors, topic, now, @tuning) }
 
   for _, edit neighbor in @neighbors { neighbor.age(now, @tuning) }
 
@@ -274,10 +272,20 @@ pub fn Node.heartbeat(edit self, now: Duration) -> Upkeep {
   for at, topic in topics {
     invariant changes_only_meshes(aged, @neighbors)
     invariant every invitation in upkeep.invitations { was_fair(invitation, aged, now) }
-    invariant every i in at..topics.size { keeps_mesh(aged, @neighbors, topics[i]) }
-    invariant every i in 0..at { keeps_own(aged, @neighbors, topics[i], now, @tuning) }
+    invariant every i in at..topics.size { keeps_mesh(old @neighbors, @neighbors, topics[i]) }
+    invariant every i in 0..at {
+      is_mended(old @neighbors, @neighbors, topics[i], now, @tuning)
+    }
 
+    spec before = @neighbors
     changes = @mend(topic, now)
+    proof mending.mended_from(old @neighbors, before, @neighbors, topic, now, @tuning)
+    prove every i in 0..at {
+      is_mended(old @neighbors, @neighbors, topics[i], now, @tuning)
+    } by {
+      mending.stays_mended(old @neighbors, before, @neighbors, topics[i], now, @tuning)
+    }
+
     upkeep.invitations.extend(changes.invitations)
     upkeep.dismissals.extend(changes.dismissals)
   }
@@ -289,25 +297,23 @@ fn Node.mend(edit self, topic: Topic, now: Duration) -> Upkeep {
   claim changes_only_meshes(old @neighbors, @neighbors)
   claim keeps_other_meshes(old @neighbors, @neighbors, topic)
   claim every invitation in result.invitations { was_fair(invitation, old @neighbors, now) }
-  claim keeps_own(old @neighbors, @neighbors, topic, now, @tuning)
+  claim is_mended(old @neighbors, @neighbors, topic, now, @tuning)
 
   culprits = @dismiss_negative(topic, now)
+  spec culled = @neighbors
   invitations = @fill(topic, now)
+  spec filled = @neighbors
   prove changes_only_meshes(old @neighbors, @neighbors)
   spares = @trim(topic, now)
+  prove changes_only_meshes(old @neighbors, @neighbors)
+  proof mending.mended_in_steps(old @neighbors, culled, filled, @neighbors, topic, now, @tuning)
   Upkeep { invitations, dismissals: culprits + spares }
 }
 
 fn Node.dismiss_negative(edit self, topic: Topic, now: Duration) -> List<Dismissal> {
   claim changes_only_meshes(old @neighbors, @neighbors)
   claim keeps_other_meshes(old @neighbors, @neighbors, topic)
-  claim every peer, before in old @neighbors {
-    if before.is_partner(topic) and before.reputation.is_negative() {
-      not @neighbors[peer].is_partner(topic)
-    } else {
-      identical(@neighbors[peer], before)
-    }
-  }
+  claim is_culled(old @neighbors, @neighbors, topic)
 
   var dismissals = List<Dismissal>()
   partners = @partners(topic)
@@ -349,7 +355,7 @@ fn Node.fill(edit self, topic: Topic, now: Duration) -> List<Invitation> {
   claim changes_only_meshes(old @neighbors, @neighbors)
   claim keeps_other_meshes(old @neighbors, @neighbors, topic)
   claim every invitation in result { was_fair(invitation, old @neighbors, now) }
-  claim keeps_own(old @neighbors, @neighbors, topic, now, @tuning)
+  claim is_filled(old @neighbors, @neighbors, topic, now, @tuning)
 
   partners = @partners(topic)
   places = max(@tuning.mesh_size - partners.size, 0)
@@ -373,8 +379,37 @@ fn Node.fill(edit self, topic: Topic, now: Duration) -> List<Invitation> {
     invariant own_count(@neighbors, topic)
       == own_count(old @neighbors, topic) + selection.chosen[..at].count(one => one.is_dialed)
 
+    invariant partner_count(@neighbors, topic) == partner_count(old @neighbors, topic) + at
+    invariant every peer, before in old @neighbors {
+      identical(@neighbors[peer], before)
+        or (is_available(before, topic, now)
+          and not before.reputation.is_negative()
+          and @neighbors[peer].is_partner(topic))
+    }
+
     @admit(chosen.peer, topic, now)
     invitations.push(Invitation { peer: chosen.peer, topic, score: chosen.score })
+  }
+
+  prove every winner in selection.chosen {
+    every loser in selection.passed_over {
+      winner.score >= loser.score
+        or (winner.is_dialed
+          and not loser.is_dialed
+          and own_count(@neighbors, topic) <= @tuning.mesh_own)
+    }
+  }
+
+  prove every peer, after in @neighbors {
+    if is_left_out((old @neighbors)[peer], after, topic, now) {
+      any one in selection.passed_over { one.peer == peer and describes(one, after) }
+    }
+  }
+
+  prove every peer, after in @neighbors {
+    if after.is_partner(topic) and not (old @neighbors)[peer].is_partner(topic) {
+      any one in selection.chosen { one.peer == peer and describes(one, after) }
+    }
   }
 
   invitations
@@ -424,16 +459,12 @@ fn Node.candidates(self, topic: Topic, now: Duration) -> List<Candidate> {
 fn Node.trim(edit self, topic: Topic, now: Duration) -> List<Dismissal> {
   claim changes_only_meshes(old @neighbors, @neighbors)
   claim keeps_other_meshes(old @neighbors, @neighbors, topic)
-  claim own_count(@neighbors, topic) >= min(own_count(old @neighbors, topic), @tuning.mesh_own)
-  claim every peer, before in old @neighbors {
-    if before.is_dialed() and before.is_partner(topic) and not @neighbors[peer].is_partner(topic) {
-      own_count(@neighbors, topic) >= @tuning.mesh_own
-    }
-  }
+  claim is_trimmed(old @neighbors, @neighbors, topic, @tuning)
 
   partners = @partners(topic)
   if partners.size <= @tuning.mesh_max { return [] }
 
+  spec crowd = partners
   selection = select(partners, @tuning.mesh_size, @tuning.mesh_own, edit @rng)
   var dismissals = List<Dismissal>()
   for at, spare in selection.passed_over {
@@ -448,6 +479,8 @@ fn Node.trim(edit self, topic: Topic, now: Duration) -> List<Dismissal> {
     invariant own_count(@neighbors, topic)
       == own_count(old @neighbors, topic) - selection.passed_over[..at].count(one => one.is_dialed)
 
+    invariant partner_count(@neighbors, topic) == partner_count(old @neighbors, topic) - at
+
     prove (old @neighbors).get(spare.peer) is some(known)
       and known.is_partner(topic)
       and known.is_dialed() == spare.is_dialed
@@ -456,6 +489,37 @@ fn Node.trim(edit self, topic: Topic, now: Duration) -> List<Dismissal> {
       and @neighbors[spare.peer].is_dialed() == spare.is_dialed
     dismissals.push(@dismiss(spare.peer, topic, :surplus, now))
   }
+
+  prove every peer, after in @neighbors {
+    if (old @neighbors)[peer].is_partner(topic) and not after.is_partner(topic) {
+      any one in selection.passed_over { one.peer == peer and describes(one, after) }
+    }
+  }
+
+  prove every one in crowd { (old @neighbors).has(one.peer) and @neighbors.has(one.peer) }
+  prove every one in selection.passed_over { crowd.has(one) }
+  prove every one in selection.passed_over {
+    @neighbors.get(one.peer) is some(gone) and not gone.is_partner(topic)
+  }
+
+  prove every one in crowd {
+    if @neighbors[one.peer].is_partner(topic) { selection.chosen.has(one) }
+  }
+
+  prove every peer, after in @neighbors {
+    if after.is_partner(topic) {
+      any one in crowd { one.peer == peer and describes(one, after) }
+    }
+  }
+
+  prove every peer, after in @neighbors {
+    if after.is_partner(topic) {
+      any one in selection.chosen { one.peer == peer and describes(one, after) }
+    }
+  }
+
+  prove own_count(@neighbors, topic) == selection.chosen.count(one => one.is_dialed)
+  prove partner_count(@neighbors, topic) == selection.chosen.size
 
   dismissals
 }
@@ -483,16 +547,4 @@ fn Node.dismiss(edit self, peer: Peer, topic: Topic, reason: Reason, now: Durati
 spec fn was_fair(invitation: Invitation, neighbors: Map<Peer, Neighbor>, now: Duration) -> Bool {
   neighbors.get(invitation.peer) is some(invited)
     and is_in_good_standing(invited, invitation.topic, now)
-}
-
-// The same neighbors have the same records, apart from fair admissions, removals and longer waits.
-spec fn changes_only_meshes(earlier: Map<Peer, Neighbor>, later: Map<Peer, Neighbor>) -> Bool {
-  every peer, _ in later { earlier.has(peer) } and every peer, before in earlier {
-    later.get(peer) is some(after)
-      and identical(after.connection, before.connection)
-      and keeps_account(before, after)
-      and after.first_deliveries == before.first_deliveries
-      and keeps_waits(before, after)
-      and admits_fairly(before, after)
-  }
 }

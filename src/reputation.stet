@@ -8,9 +8,14 @@ pub data Reputation {
 }
 
 pub fn Reputation.score(self) -> Points {
-  claim result.units == @credit.units - @missed.units - @invalid.units
+  claim result.units == exact_score(self)
 
   @credit - @missed - @invalid
+}
+
+// This is in hundredths of a point.
+pub spec fn exact_score(reputation: Reputation) -> Int {
+  reputation.credit.units - reputation.missed.units - reputation.invalid.units
 }
 
 pub fn Reputation.is_negative(self) -> Bool {

@@ -54,6 +54,9 @@ pub fn select(
     min(reserved, (old candidates).count(one => one.is_dialed)),
   )
 
+  claim result.chosen.size + result.passed_over.size == (old candidates).size
+  claim result.chosen.size <= places or every one in result.chosen { one.is_dialed }
+
   rng.shuffle(edit candidates)
   candidates.sort_by(candidate => -candidate.score)
 
