@@ -2,7 +2,8 @@
 // are the node's records of its neighbors before and after a change.
 import ./ids { Peer, Topic }
 import ./neighbor { Neighbor, has_waited }
-import ./reputation { exact_score }
+import ./node { Dismissal, Reason }
+import ./reputation { Reputation, exact_score }
 import ./tuning { Tuning }
 
 pub type Neighbors = Map<Peer, Neighbor>
@@ -113,6 +114,10 @@ pub spec fn is_within_limit(neighbors: Neighbors, topic: Topic, tuning: Tuning) 
   partner_count(neighbors, topic) <= max(tuning.mesh_max, max(tuning.mesh_size, tuning.mesh_own))
 }
 
+pub spec fn has_no_negative_partner(neighbors: Neighbors, topic: Topic) -> Bool {
+  every _, one in neighbors { not (one.is_partner(topic) and one.reputation.is_negative()) }
+}
+
 // All that a heartbeat promises of one topic's mesh.
 pub spec fn is_mended(
   earlier: Neighbors,
@@ -127,4 +132,55 @@ pub spec fn is_mended(
     and leaves_no_gap(earlier, later, topic, now, tuning)
     and adds_no_spare(earlier, later, topic, tuning)
     and is_within_limit(later, topic, tuning)
+    and has_no_negative_partner(later, topic)
+}
+
+// Misconduct is named for the larger penalty behind a negative score, and for nothing else.
+pub spec fn is_true_reason(reason: Reason, reputation: Reputation) -> Bool {
+  match reason {
+    :invalid_messages => exact_score(reputation) < 0 and reputation.invalid >= reputation.missed
+    :missed_duties => exact_score(reputation) < 0 and reputation.missed > reputation.invalid
+    :surplus => exact_score(reputation) >= 0
+  }
+}
+
+// The neighbor is out for a full wait at least, and the dismissal gives its real record and reason.
+pub spec fn is_truthful(
+  dismissal: Dismissal,
+  later: Neighbors,
+  now: Duration,
+  tuning: Tuning,
+) -> Bool {
+  later.get(dismissal.peer) is some(after)
+    and not after.is_partner(dismissal.topic)
+    and after.waits_until.get(dismissal.topic) == dismissal.waits_until
+    and dismissal.waits_until >= now + tuning.wait
+    and dismissal.reputation == after.reputation
+    and is_true_reason(dismissal.reason, after.reputation)
+}
+
+// Whoever has left the topic's mesh is among the dismissals.
+pub spec fn lists_leavers(
+  dismissals: [Dismissal],
+  earlier: Neighbors,
+  later: Neighbors,
+  topic: Topic,
+) -> Bool {
+  every peer, before in earlier {
+    if before.is_partner(topic) and later.get(peer) is some(after) and not after.is_partner(topic) {
+      any one in dismissals { one.peer == peer and one.topic == topic }
+    }
+  }
+}
+
+// With those who were dismissed for overcrowding, the mesh would have been above mesh_max.
+pub spec fn was_overcrowded(
+  dismissals: [Dismissal],
+  later: Neighbors,
+  topic: Topic,
+  tuning: Tuning,
+) -> Bool {
+  partner_count(later, topic)
+      + dismissals.count(one => one.topic == topic and one.reason == :surplus)
+    > tuning.mesh_max
 }

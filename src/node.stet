@@ -5,7 +5,10 @@ import ./ids { MessageId, Peer, Topic }
 import ./mending {
   changes_only_meshes, is_culled, is_filled, is_trimmed, keeps_mesh, keeps_other_meshes,
 }
-import ./mesh { is_available, is_left_out, is_mended, own_count, partner_count }
+import ./mesh {
+  is_available, is_left_out, is_mended, is_true_reason, is_truthful, lists_leavers, own_count,
+  partner_count, was_overcrowded,
+}
 import ./neighbor {
   Connection, Neighbor, Refusal, admits_fairly, ages_once, has_waited, is_in_good_standing,
   keeps_account, keeps_penalties, keeps_waits,
@@ -254,8 +257,21 @@ pub fn Node.heartbeat(edit self, now: Duration) -> Upkeep {
     @neighbors.get(peer) is some(after) and ages_once(before, after, now, @tuning)
   }
 
-  // Each mesh keeps its places for dialed neighbors, gets the best scores, and has the right size.
+  // Each mesh keeps its places for dialed neighbors, gets the best scores and no negative one, and
+  // has the right size.
   claim every topic in @topics { is_mended(old @neighbors, @neighbors, topic, now, @tuning) }
+
+  // No partner is dropped without a dismissal, and every dismissal tells the truth.
+  claim every topic in @topics {
+    lists_leavers(result.dismissals, old @neighbors, @neighbors, topic)
+  }
+
+  claim every one in result.dismissals { is_truthful(one, @neighbors, now, @tuning) }
+  claim every one in result.dismissals {
+    if one.reason == :surplus {
+      was_overcrowded(result.dismissals, @neighbors, one.topic, @tuning)
+    }
+  }
 
   for _, edit neighbor in @neighbors { neighbor.age(now, @tuning) }
 
@@ -275,6 +291,21 @@ pub fn Node.heartbeat(edit self, now: Duration) -> Upkeep {
     invariant every i in at..topics.size { keeps_mesh(old @neighbors, @neighbors, topics[i]) }
     invariant every i in 0..at {
       is_mended(old @neighbors, @neighbors, topics[i], now, @tuning)
+    }
+
+    invariant every i in 0..at {
+      lists_leavers(upkeep.dismissals, old @neighbors, @neighbors, topics[i])
+    }
+
+    invariant every one in upkeep.dismissals {
+      every i in at..topics.size { one.topic != topics[i] }
+    }
+
+    invariant every one in upkeep.dismissals { is_truthful(one, @neighbors, now, @tuning) }
+    invariant every one in upkeep.dismissals {
+      if one.reason == :surplus {
+        was_overcrowded(upkeep.dismissals, @neighbors, one.topic, @tuning)
+      }
     }
 
     spec before = @neighbors
@@ -298,6 +329,16 @@ fn Node.mend(edit self, topic: Topic, now: Duration) -> Upkeep {
   claim keeps_other_meshes(old @neighbors, @neighbors, topic)
   claim every invitation in result.invitations { was_fair(invitation, old @neighbors, now) }
   claim is_mended(old @neighbors, @neighbors, topic, now, @tuning)
+  claim lists_leavers(result.dismissals, old @neighbors, @neighbors, topic)
+  claim every one in result.dismissals {
+    one.topic == topic and is_truthful(one, @neighbors, now, @tuning)
+  }
+
+  claim every one in result.dismissals {
+    if one.reason == :surplus {
+      was_overcrowded(result.dismissals, @neighbors, topic, @tuning)
+    }
+  }
 
   culprits = @dismiss_negative(topic, now)
   spec culled = @neighbors
@@ -314,6 +355,10 @@ fn Node.dismiss_negative(edit self, topic: Topic, now: Duration) -> List<Dismiss
   claim changes_only_meshes(old @neighbors, @neighbors)
   claim keeps_other_meshes(old @neighbors, @neighbors, topic)
   claim is_culled(old @neighbors, @neighbors, topic)
+  claim lists_leavers(result, old @neighbors, @neighbors, topic)
+  claim every one in result {
+    one.topic == topic and one.reason != :surplus and is_truthful(one, @neighbors, now, @tuning)
+  }
 
   var dismissals = List<Dismissal>()
   partners = @partners(topic)
@@ -330,6 +375,13 @@ fn Node.dismiss_negative(edit self, topic: Topic, now: Duration) -> List<Dismiss
         and @neighbors[partners[i].peer].reputation.is_negative())
     }
 
+    invariant lists_leavers(dismissals, old @neighbors, @neighbors, topic)
+    invariant every one in dismissals {
+      one.topic == topic and one.reason != :surplus and is_truthful(one, @neighbors, now, @tuning)
+    }
+
+    invariant every i in at..partners.size { @neighbors[partners[i].peer].is_partner(topic) }
+
     if misconduct(@neighbors[partner.peer].reputation) is some(reason) {
       dismissals.push(@dismiss(partner.peer, topic, reason, now))
     }
@@ -341,6 +393,7 @@ fn Node.dismiss_negative(edit self, topic: Topic, now: Duration) -> List<Dismiss
 // Names the larger penalty behind a negative score.
 fn misconduct(reputation: Reputation) -> Reason? {
   claim (result is not none) == reputation.is_negative()
+  claim is_true_reason(result else :surplus, reputation)
 
   // Nobody is accused of something that it didn't do.
   claim if result == :invalid_messages { reputation.invalid > 0 }
@@ -457,9 +510,19 @@ fn Node.candidates(self, topic: Topic, now: Duration) -> List<Candidate> {
 }
 
 fn Node.trim(edit self, topic: Topic, now: Duration) -> List<Dismissal> {
+  proved require mesh.has_no_negative_partner(@neighbors, topic)
   claim changes_only_meshes(old @neighbors, @neighbors)
   claim keeps_other_meshes(old @neighbors, @neighbors, topic)
   claim is_trimmed(old @neighbors, @neighbors, topic, @tuning)
+  claim lists_leavers(result, old @neighbors, @neighbors, topic)
+  claim every one in result {
+    one.topic == topic and one.reason == :surplus and is_truthful(one, @neighbors, now, @tuning)
+  }
+
+  claim result.is_empty() or partner_count(@neighbors, topic) + result.size > @tuning.mesh_max
+  claim every peer, before in old @neighbors {
+    before.is_partner(topic) or identical(@neighbors[peer], before)
+  }
 
   partners = @partners(topic)
   if partners.size <= @tuning.mesh_max { return [] }
@@ -480,6 +543,15 @@ fn Node.trim(edit self, topic: Topic, now: Duration) -> List<Dismissal> {
       == own_count(old @neighbors, topic) - selection.passed_over[..at].count(one => one.is_dialed)
 
     invariant partner_count(@neighbors, topic) == partner_count(old @neighbors, topic) - at
+    invariant dismissals.size == at
+    invariant lists_leavers(dismissals, old @neighbors, @neighbors, topic)
+    invariant every one in dismissals {
+      one.topic == topic and one.reason == :surplus and is_truthful(one, @neighbors, now, @tuning)
+    }
+
+    invariant every peer, before in old @neighbors {
+      before.is_partner(topic) or identical(@neighbors[peer], before)
+    }
 
     prove (old @neighbors).get(spare.peer) is some(known)
       and known.is_partner(topic)
@@ -525,9 +597,13 @@ fn Node.trim(edit self, topic: Topic, now: Duration) -> List<Dismissal> {
 }
 
 fn Node.dismiss(edit self, peer: Peer, topic: Topic, reason: Reason, now: Duration) -> Dismissal {
+  proved require @neighbors.get(peer) is some(known)
+    and known.is_partner(topic)
+    and is_true_reason(reason, known.reputation)
   claim changes_only_meshes(old @neighbors, @neighbors)
   claim keeps_other_meshes(old @neighbors, @neighbors, topic)
-  claim not @neighbors[peer].is_partner(topic)
+  claim result.peer == peer and result.topic == topic and result.reason == reason
+  claim is_truthful(result, @neighbors, now, @tuning)
   claim every other, before in old @neighbors {
     other == peer or identical(@neighbors[other], before)
   }
