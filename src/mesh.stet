@@ -2,7 +2,7 @@
 // are the node's records of its neighbors before and after a change.
 import ./ids { Peer, Topic }
 import ./neighbor { Neighbor, has_waited }
-import ./node { Dismissal, Reason }
+import ./node { Dismissal, Invitation, Reason }
 import ./reputation { Reputation, exact_score }
 import ./tuning { Tuning }
 
@@ -173,6 +173,20 @@ pub spec fn lists_leavers(
   }
 }
 
+// Whoever has joined the topic's mesh is among the invitations.
+pub spec fn lists_joiners(
+  invitations: [Invitation],
+  earlier: Neighbors,
+  later: Neighbors,
+  topic: Topic,
+) -> Bool {
+  every peer, before in earlier {
+    if not before.is_partner(topic) and later.get(peer) is some(after) and after.is_partner(topic) {
+      any one in invitations { one.peer == peer and one.topic == topic }
+    }
+  }
+}
+
 // With those who were dismissed for overcrowding, the mesh would have been above mesh_max.
 pub spec fn was_overcrowded(
   dismissals: [Dismissal],
@@ -183,4 +197,19 @@ pub spec fn was_overcrowded(
   partner_count(later, topic)
       + dismissals.count(one => one.topic == topic and one.reason == :surplus)
     > tuning.mesh_max
+}
+
+// Nobody else joins or leaves any mesh, and this neighbor joins or leaves no other.
+pub spec fn changes_only_place(
+  earlier: Neighbors,
+  later: Neighbors,
+  peer: Peer,
+  topic: Topic,
+) -> Bool {
+  every other, before in earlier {
+    later.get(other) is some(after) and every any_topic: Topic {
+      (other == peer and any_topic == topic)
+        or after.is_partner(any_topic) == before.is_partner(any_topic)
+    }
+  }
 }

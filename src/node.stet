@@ -6,8 +6,8 @@ import ./mending {
   changes_only_meshes, is_culled, is_filled, is_trimmed, keeps_mesh, keeps_other_meshes,
 }
 import ./mesh {
-  is_available, is_left_out, is_mended, is_true_reason, is_truthful, lists_leavers, own_count,
-  partner_count, was_overcrowded,
+  changes_only_place, is_available, is_left_out, is_mended, is_true_reason, is_truthful,
+  lists_joiners, lists_leavers, own_count, partner_count, was_overcrowded,
 }
 import ./neighbor {
   Connection, Neighbor, Refusal, admits_fairly, ages_once, has_waited, is_in_good_standing,
@@ -42,6 +42,25 @@ pub type Node {
   claim every method except [heartbeat, receive_message, receive_receipt, record_sent] {
     every peer, before in old @neighbors {
       @neighbors.get(peer) is some(after) and keeps_account(before, after)
+    }
+  }
+
+  // Nothing else changes who's in a mesh, so the claims of these cover every joining and leaving.
+  // Those after heartbeat are its private steps.
+  claim every method except [
+    disconnect,
+    receive_invitation,
+    receive_rejection,
+    heartbeat,
+    mend,
+    dismiss_negative,
+    fill,
+    admit,
+    trim,
+    dismiss,
+  ] {
+    every peer, before in old @neighbors {
+      @neighbors.get(peer) is some(after) and identical(after.partner_since, before.partner_since)
     }
   }
 
@@ -116,7 +135,14 @@ pub fn Node.connect(edit self, peer: Peer, take connection: Connection) {
   @neighbors.get_or_insert(peer, Neighbor()).connect(connection)
 }
 
-pub fn Node.disconnect(edit self, peer: Peer) { @neighbors[peer].disconnect() }
+pub fn Node.disconnect(edit self, peer: Peer) {
+  claim @neighbors[peer].partner_since.is_empty()
+  claim every other, before in old @neighbors {
+    other == peer or identical(@neighbors[other], before)
+  }
+
+  @neighbors[peer].disconnect()
+}
 
 pub fn Node.partners(self, topic: Topic) -> List<Candidate> {
   claim every one in result {
@@ -214,6 +240,14 @@ pub fn Node.receive_invitation(edit self, from: Peer, topic: Topic, now: Duratio
   // Nobody invites itself in with a negative score, or during a waiting period.
   claim if result is :accepted { is_in_good_standing((old @neighbors)[from], topic, now) }
 
+  // Anyone else who shares the topic is let in if there's room, or if this node dialed it.
+  claim (result is :accepted) == is_welcome(old self, (old @neighbors)[from], topic, now)
+
+  // A refusal starts a full wait.
+  claim if result is :refused(_) { @neighbors[from].waits_until[topic] >= now + @tuning.wait }
+
+  claim changes_only_place(old @neighbors, @neighbors, from, topic)
+
   if @neighbors[from].is_partner(topic) { return :already_partners }
 
   if @refusal(from, topic, now) is some(refusal) {
@@ -224,6 +258,13 @@ pub fn Node.receive_invitation(edit self, from: Peer, topic: Topic, now: Duratio
 
   @neighbors[from].admit(topic, now)
   :accepted
+}
+
+spec fn is_welcome(node: Node, neighbor: Neighbor, topic: Topic, now: Duration) -> Bool {
+  node.topics.has(topic)
+    and is_available(neighbor, topic, now)
+    and exact_score(neighbor.reputation) >= 0
+    and (partner_count(node.neighbors, topic) < node.tuning.mesh_max or neighbor.is_dialed())
 }
 
 fn Node.refusal(self, peer: Peer, topic: Topic, now: Duration) -> Refusal? {
@@ -237,6 +278,10 @@ fn Node.refusal(self, peer: Peer, topic: Topic, now: Duration) -> Refusal? {
 
 // The neighbor has dismissed this node, or refused its invitation.
 pub fn Node.receive_rejection(edit self, from: Peer, topic: Topic, now: Duration) {
+  claim not @neighbors[from].is_partner(topic)
+  claim @neighbors[from].waits_until[topic] >= now + @tuning.wait
+  claim changes_only_place(old @neighbors, @neighbors, from, topic)
+
   @neighbors[from].keep_out(topic, now + @tuning.wait)
 }
 
@@ -260,6 +305,20 @@ pub fn Node.heartbeat(edit self, now: Duration) -> Upkeep {
   // Each mesh keeps its places for dialed neighbors, gets the best scores and no negative one, and
   // has the right size.
   claim every topic in @topics { is_mended(old @neighbors, @neighbors, topic, now, @tuning) }
+
+  // Nobody joins a mesh without an invitation, and each of those gives the neighbor's real score.
+  claim every topic in @topics {
+    lists_joiners(result.invitations, old @neighbors, @neighbors, topic)
+  }
+
+  claim every one in result.invitations {
+    one.score.units == exact_score(@neighbors[one.peer].reputation)
+  }
+
+  // A topic that the node doesn't subscribe to is left alone.
+  claim every topic: Topic {
+    @topics.has(topic) or keeps_mesh(old @neighbors, @neighbors, topic)
+  }
 
   // No partner is dropped without a dismissal, and every dismissal tells the truth.
   claim every topic in @topics {
@@ -308,6 +367,14 @@ pub fn Node.heartbeat(edit self, now: Duration) -> Upkeep {
       }
     }
 
+    invariant every i in 0..at {
+      lists_joiners(upkeep.invitations, old @neighbors, @neighbors, topics[i])
+    }
+
+    invariant every other: Topic {
+      @topics.has(other) or keeps_mesh(old @neighbors, @neighbors, other)
+    }
+
     spec before = @neighbors
     changes = @mend(topic, now)
     proof mending.mended_from(old @neighbors, before, @neighbors, topic, now, @tuning)
@@ -329,6 +396,7 @@ fn Node.mend(edit self, topic: Topic, now: Duration) -> Upkeep {
   claim keeps_other_meshes(old @neighbors, @neighbors, topic)
   claim every invitation in result.invitations { was_fair(invitation, old @neighbors, now) }
   claim is_mended(old @neighbors, @neighbors, topic, now, @tuning)
+  claim lists_joiners(result.invitations, old @neighbors, @neighbors, topic)
   claim lists_leavers(result.dismissals, old @neighbors, @neighbors, topic)
   claim every one in result.dismissals {
     one.topic == topic and is_truthful(one, @neighbors, now, @tuning)
@@ -409,6 +477,7 @@ fn Node.fill(edit self, topic: Topic, now: Duration) -> List<Invitation> {
   claim keeps_other_meshes(old @neighbors, @neighbors, topic)
   claim every invitation in result { was_fair(invitation, old @neighbors, now) }
   claim is_filled(old @neighbors, @neighbors, topic, now, @tuning)
+  claim lists_joiners(result, old @neighbors, @neighbors, topic)
 
   partners = @partners(topic)
   places = max(@tuning.mesh_size - partners.size, 0)
@@ -433,6 +502,7 @@ fn Node.fill(edit self, topic: Topic, now: Duration) -> List<Invitation> {
       == own_count(old @neighbors, topic) + selection.chosen[..at].count(one => one.is_dialed)
 
     invariant partner_count(@neighbors, topic) == partner_count(old @neighbors, topic) + at
+    invariant lists_joiners(invitations, old @neighbors, @neighbors, topic)
     invariant every peer, before in old @neighbors {
       identical(@neighbors[peer], before)
         or (is_available(before, topic, now)
@@ -623,4 +693,5 @@ fn Node.dismiss(edit self, peer: Peer, topic: Topic, reason: Reason, now: Durati
 spec fn was_fair(invitation: Invitation, neighbors: Map<Peer, Neighbor>, now: Duration) -> Bool {
   neighbors.get(invitation.peer) is some(invited)
     and is_in_good_standing(invited, invitation.topic, now)
+    and invitation.score.units == exact_score(invited.reputation)
 }
