@@ -8,6 +8,10 @@ import ./tuning { Tuning }
 
 pub type Neighbors = Map<Peer, Neighbor>
 
+pub spec fn is_in_mesh(neighbors: Neighbors, peer: Peer, topic: Topic) -> Bool {
+  neighbors.get(peer) is some(known) and known.is_partner(topic)
+}
+
 pub spec fn partner_count(neighbors: Neighbors, topic: Topic) -> Int {
   neighbors.count((_, one) => one.is_partner(topic))
 }
@@ -211,5 +215,11 @@ pub spec fn changes_only_place(
       (other == peer and any_topic == topic)
         or after.is_partner(any_topic) == before.is_partner(any_topic)
     }
+  }
+}
+
+pub spec fn changes_only_record(earlier: Neighbors, later: Neighbors, peer: Peer) -> Bool {
+  every other, before in earlier {
+    later.get(other) is some(after) and (other == peer or identical(after, before))
   }
 }

@@ -41,6 +41,15 @@ pub spec fn keeps_account(before: Neighbor, after: Neighbor) -> Bool {
   after.reputation == before.reputation and identical(after.duties, before.duties)
 }
 
+// An answer that's in time closes its own duty, and no other.
+pub spec fn answers_duty(before: Neighbor, after: Neighbor, id: MessageId, now: Duration) -> Bool {
+  every duty: MessageId {
+    deadline = before.duties.get(duty)
+    is_done = duty == id and deadline is some(due) and now <= due
+    after.duties.get(duty) == if is_done { none } else { deadline }
+  }
+}
+
 // Credit and penalties fade by the set share, and each overdue duty is charged and closed. None of
 // this depends on whether the neighbor is connected.
 pub spec fn ages_once(before: Neighbor, after: Neighbor, now: Duration, tuning: Tuning) -> Bool {

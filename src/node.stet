@@ -6,12 +6,13 @@ import ./mending {
   changes_only_meshes, is_culled, is_filled, is_trimmed, keeps_mesh, keeps_other_meshes,
 }
 import ./mesh {
-  changes_only_place, is_available, is_left_out, is_mended, is_true_reason, is_truthful,
-  lists_joiners, lists_leavers, own_count, partner_count, was_overcrowded,
+  changes_only_place, changes_only_record, is_available, is_in_mesh, is_left_out, is_mended,
+  is_true_reason, is_truthful, lists_joiners, lists_leavers, own_count, partner_count,
+  was_overcrowded,
 }
 import ./neighbor {
-  Connection, Neighbor, Refusal, admits_fairly, ages_once, has_waited, is_in_good_standing,
-  keeps_account, keeps_penalties, keeps_waits,
+  Connection, Neighbor, Refusal, admits_fairly, ages_once, answers_duty, has_waited,
+  is_in_good_standing, keeps_account, keeps_penalties, keeps_waits,
 }
 import ./reputation { Reputation, exact_score }
 import ./selection { Candidate, count_dialed, select }
@@ -42,6 +43,13 @@ pub type Node {
   claim every method except [heartbeat, receive_message, receive_receipt, record_sent] {
     every peer, before in old @neighbors {
       @neighbors.get(peer) is some(after) and keeps_account(before, after)
+    }
+  }
+
+  // A neighbor that's new to the node starts with no penalty and no duty.
+  claim every method {
+    every peer, after in @neighbors {
+      (old @neighbors).has(peer) or (after.reputation == Reputation {} and after.duties.is_empty())
     }
   }
 
@@ -128,18 +136,21 @@ pub data Dismissal {
 pub data Upkeep { invitations: List<Invitation> = [], dismissals: List<Dismissal> = [] }
 
 pub fn Node.new(tuning: Tuning, take topics: Set<Topic>, rng: random.Rng) -> Node {
+  claim result.tuning == tuning and identical(result.topics, old topics)
+
   Node { tuning, topics, rng }
 }
 
 pub fn Node.connect(edit self, peer: Peer, take connection: Connection) {
+  claim identical(@neighbors[peer].connection, old connection)
+  claim changes_only_record(old @neighbors, @neighbors, peer)
+
   @neighbors.get_or_insert(peer, Neighbor()).connect(connection)
 }
 
 pub fn Node.disconnect(edit self, peer: Peer) {
-  claim @neighbors[peer].partner_since.is_empty()
-  claim every other, before in old @neighbors {
-    other == peer or identical(@neighbors[other], before)
-  }
+  claim @neighbors[peer].connection is none and @neighbors[peer].partner_since.is_empty()
+  claim changes_only_record(old @neighbors, @neighbors, peer)
 
   @neighbors[peer].disconnect()
 }
@@ -184,6 +195,8 @@ pub fn Node.publish(edit self, id: MessageId, topic: Topic, now: Duration) -> Li
   // Nobody can earn credit by sending it back.
   claim @seen.has(id)
 
+  claim every peer: Peer { result.has(peer) == is_in_mesh(@neighbors, peer, topic) }
+
   @seen[id] = now
   @partners(topic).map(partner => partner.peer)
 }
@@ -204,6 +217,24 @@ pub fn Node.receive_message(edit self, from: Peer, message: Message, now: Durati
     (peer == from and result is :first(_)) or earns_nothing((old @neighbors).get(peer), after)
   }
 
+  // Only the sender's record changes. Rubbish is no answer to a duty, but any valid copy is.
+  claim changes_only_record(old @neighbors, @neighbors, from)
+  claim is_scored((old @neighbors)[from].reputation, @neighbors[from].reputation, result, @tuning)
+  claim if message.is_valid {
+    answers_duty((old @neighbors)[from], @neighbors[from], message.id, now)
+  } else {
+    identical(@neighbors[from].duties, (old @neighbors)[from].duties)
+  }
+
+  claim (result is :rubbish) == not message.is_valid
+
+  // A new message goes on to all of the other partners, and to nobody else.
+  claim if result is :first(targets) {
+    every peer: Peer {
+      targets.has(peer) == (peer != from and is_in_mesh(@neighbors, peer, message.topic))
+    }
+  }
+
   edit sender = @neighbors[from]
   if not message.is_valid {
     sender.penalize_invalid(@tuning)
@@ -222,14 +253,39 @@ pub fn Node.receive_message(edit self, from: Peer, message: Message, now: Durati
   :first(@partners(message.topic).map(partner => partner.peer).filter(peer => peer != from))
 }
 
+// Rubbish costs its penalty, a first delivery earns its credit, and nothing else moves.
+spec fn is_scored(
+  before: Reputation,
+  after: Reputation,
+  reception: Reception,
+  tuning: Tuning,
+) -> Bool {
+  penalty = if reception is :rubbish { tuning.invalid_penalty.units } else { 0 }
+  rewarded = min(before.credit.units + tuning.first_credit.units, tuning.credit_cap.units)
+  after.invalid.units == before.invalid.units + penalty
+    and after.missed == before.missed
+    and after.credit.units == if reception is :first(_) { rewarded } else { before.credit.units }
+}
+
 // A good copy of the message leaves for the partner at the given time, so the partner now owes a
 // copy or a receipt. This is a step of its own so that a node which drops, damages or delays its
 // copies doesn't blame its partners for that.
 pub fn Node.record_sent(edit self, to: Peer, id: MessageId, leaves_at: Duration) {
+  claim changes_only_record(old @neighbors, @neighbors, to)
+  claim @neighbors[to].reputation == (old @neighbors)[to].reputation
+  claim @neighbors[to].duties[id] == leaves_at + @tuning.deadline
+  claim every other: MessageId {
+    other == id or @neighbors[to].duties.get(other) == (old @neighbors)[to].duties.get(other)
+  }
+
   @neighbors[to].assign_duty(id, leaves_at + @tuning.deadline)
 }
 
 pub fn Node.receive_receipt(edit self, from: Peer, id: MessageId, now: Duration) {
+  claim changes_only_record(old @neighbors, @neighbors, from)
+  claim @neighbors[from].reputation == (old @neighbors)[from].reputation
+  claim answers_duty((old @neighbors)[from], @neighbors[from], id, now)
+
   @neighbors[from].answer_duty(id, now)
 }
 
@@ -545,9 +601,7 @@ fn Node.admit(edit self, peer: Peer, topic: Topic, now: Duration) {
   claim changes_only_meshes(old @neighbors, @neighbors)
   claim keeps_other_meshes(old @neighbors, @neighbors, topic)
   claim @neighbors[peer].is_partner(topic)
-  claim every other, before in old @neighbors {
-    other == peer or identical(@neighbors[other], before)
-  }
+  claim changes_only_record(old @neighbors, @neighbors, peer)
 
   claim partner_count(@neighbors, topic) == partner_count(old @neighbors, topic) + 1
   claim own_count(@neighbors, topic)
@@ -674,9 +728,7 @@ fn Node.dismiss(edit self, peer: Peer, topic: Topic, reason: Reason, now: Durati
   claim keeps_other_meshes(old @neighbors, @neighbors, topic)
   claim result.peer == peer and result.topic == topic and result.reason == reason
   claim is_truthful(result, @neighbors, now, @tuning)
-  claim every other, before in old @neighbors {
-    other == peer or identical(@neighbors[other], before)
-  }
+  claim changes_only_record(old @neighbors, @neighbors, peer)
 
   claim partner_count(@neighbors, topic)
     == partner_count(old @neighbors, topic) - Int((old @neighbors)[peer].is_partner(topic))
