@@ -31,6 +31,8 @@
 - When the run ends, steps and heartbeats stop, but packets on their way still arrive. A step after the
   end is a mistake in the script.
 - A node has one behavior at a time. A lazy node still sends its own messages, and only subscribers publish.
+- A node's packets leave in order, so one that was slow is delayed by what it's still holding, even once
+  it's honest. Disconnecting it drops those packets, and ends that delay.
 - Two nodes have at most one link, which is the first that the script gives them.
 - Disconnecting ends partnerships, with no dismissal and no wait, and loses the packets on those links.
   Duties still stand, so either side may be charged for an answer that was lost.

@@ -92,6 +92,28 @@ test "what a slow node is holding isn't passed by what it sends after it recover
   expect dismissals(history) == []
 }
 
+test "what a slow node was holding is lost when it disconnects, and no longer delays it" {
+  history = chain_with("""
+    at 1s slow a 1h
+    at 2s publish a news
+    at 3s honest a
+    at 3s disconnect a
+    at 3s reconnect a
+    at 5s publish a news
+    """)
+  expect history.publications.map(delays) == [[none, none], [10ms, 30ms]]
+}
+
+test "a slow node's delay doesn't add up, and it's still slow after reconnecting" {
+  history = chain_with("""
+    at 1s slow a 100ms
+    at 2s disconnect a
+    at 2s reconnect a
+    at 5s publish a news every 10ms until 5.02s
+    """)
+  expect history.publications.map(delays) == [[110ms, 130ms], [110ms, 130ms], [110ms, 130ms]]
+}
+
 test "a faulty node's rubbish isn't delivered, and gets it dismissed" {
   history = chain_with("at 1s faulty b\nat 2s publish a news")
   expect delays(history.publications[0]) == [10ms, none]
@@ -101,6 +123,62 @@ test "a faulty node's rubbish isn't delivered, and gets it dismissed" {
 test "a share of 0% does no harm" {
   history = played("{crowd}\nat 0s {each("lazy", "faulty")} n3..n30 0%")
   expect history.journal == played(crowd).journal
+}
+
+// Passes 2,000 messages from a through b to c, with no heartbeat among them to dismiss anyone. It
+// returns how many reached c, how many b didn't answer, and how many c found to be rubbish.
+fn losses(behavior: Str, seed: Int) -> (Int, Int, Int) {
+  text = """
+    {chain}
+    set heartbeat 30s
+    set invalid-penalty 0.01
+    at 21s {behavior}
+    at 21s publish a news every 1ms until 22.999s
+    at 25s show a,c
+    run 25s
+    """
+  history = played(text, seed)
+  (
+    history.publications.count(one => delays(one) == [10ms, 30ms]),
+    history.snapshots[0].neighbors[Peer(1)].duties.size,
+    history.snapshots[1].neighbors[Peer(1)].reputation.invalid.units,
+  )
+}
+
+// Allows for four standard deviations of chance, which is nothing at 0% or 100%.
+fn is_about(count: Int, percent: Int) -> Bool {
+  (count - 20 * percent).pow(2) * 5 <= 16 * percent * (100 - percent)
+}
+
+test "a lazy node drops its share of the copies, and of the receipts" {
+  percent = each(0, 1, 10, 30, 50, 80, 99, 100)
+  (delivered, unanswered, rubbish) = losses("lazy b {percent}%", each(1, 2))
+  expect is_about(2000 - delivered, percent)
+  expect is_about(unanswered, percent)
+  expect rubbish == 0
+}
+
+test "a faulty node spoils its share of the copies, and drops nothing" {
+  percent = each(0, 1, 10, 30, 50, 80, 99, 100)
+  (delivered, unanswered, rubbish) = losses("faulty b {percent}%", each(1, 2))
+  expect is_about(rubbish, percent)
+  expect delivered + rubbish == 2000 and unanswered == 0
+}
+
+test "rubbish that comes first isn't passed on, and the real message still is" {
+  history = played("""
+    nodes a,b,c,d
+    topic news all
+    link b a,c 10ms
+    link c a 100ms
+    link c d 10ms
+    at 2s faulty b
+    at 2s publish a news
+    at 2.2s show c,d
+    """)
+  expect delays(history.publications[0]) == [10ms, 100ms, 110ms]
+  expect history.snapshots[0].neighbors[Peer(1)].reputation.score() == -20
+  expect history.snapshots[1].neighbors[Peer(2)].reputation.score() == 1
 }
 
 test "a crowd replaces its bad members, and its honest ones get every message again" {
