@@ -3,8 +3,8 @@ import random
 import ./history { Decision, Entry, History, Listener, Publication, Role, Snapshot }
 import ./ids { MessageId, Peer, Topic }
 import ./links { Link }
-import ./neighbor { Connection }
-import ./node { Message, Node }
+import ./neighbor { Connection, keeps_account, keeps_waits }
+import ./node { Dismissal, Message, Node }
 import ./script { Behavior, Script, Step }
 
 type Packet =
@@ -56,9 +56,14 @@ type Network {
   scheduled_count: Int = 0,
   history: History = History {},
 }
+  // Nothing that's been noted for the report is changed or lost.
+  claim every method except [host] { (old @history.journal).is_prefix_of(@history.journal) }
 
 // Steps and heartbeats stop at the end of the run, but packets on their way still arrive.
 pub fn run(script: Script, seed: Int) -> History {
+  // A heartbeat anywhere else could dismiss a partner without that being noted.
+  claim never uses Node.heartbeat except [Network.beat]
+
   var network = Network(script, seed)
   while network.advance() {}
   take network.history
@@ -141,20 +146,39 @@ fn Network.take_step(edit self, index: Int, step: Step) {
   }
 }
 
+// Each node has the same scores, duties and waits for the neighbors that it knew.
+spec fn remembers_all(earlier: [Host], later: [Host]) -> Bool {
+  later.size == earlier.size and every number, host in earlier {
+    every peer, before in host.node.neighbors {
+      later[number].node.neighbors.get(peer) is some(after)
+        and keeps_account(before, after)
+        and keeps_waits(before, after)
+    }
+  }
+}
+
 fn Network.disconnect(edit self, peer: Peer) {
+  claim remembers_all(old @hosts, @hosts)
+
   edit host = @host(peer)
   host.is_online = false
   host.disconnections += 1
   host.last_departure = @now  // What it was holding is lost.
   for other in host.links.keys() {
+    invariant remembers_all(old @hosts, @hosts)
+
     @host(peer).node.disconnect(other)
     @host(other).node.disconnect(peer)
   }
 }
 
 fn Network.reconnect(edit self, peer: Peer) {
+  claim remembers_all(old @hosts, @hosts)
+
   @host(peer).is_online = true
   for other in @host(peer).links.keys() {
+    invariant remembers_all(old @hosts, @hosts)
+
     if @host(other).is_online {
       @introduce(peer, other)
       @introduce(other, peer)
@@ -187,18 +211,31 @@ fn Network.publish(edit self, publisher: Peer, topic: Topic) {
 }
 
 fn Network.beat(edit self, peer: Peer) {
+  // Each of the node's dismissals is noted for the report.
+  claim every Node.heartbeat(_, _) returned upkeep {
+    every one in upkeep.dismissals { is_noted(@history.journal, @now, peer, one) }
+  }
+
   upkeep = @host(peer).node.heartbeat(@now)
   for invitation in upkeep.invitations {
     @note(peer, :invited(invitation))
     @send(peer, invitation.peer, :invitation(invitation.topic))
   }
 
-  for dismissal in upkeep.dismissals {
+  for at, dismissal in upkeep.dismissals {
+    invariant every one in upkeep.dismissals[..at] { is_noted(@history.journal, @now, peer, one) }
+
     @note(peer, :dismissed(dismissal))
     @send(peer, dismissal.peer, :rejection(dismissal.topic))
   }
 
   @schedule_again(:heartbeat(peer), @script.tuning.heartbeat, @script.length)
+}
+
+spec fn is_noted(journal: [Entry], at: Duration, dismisser: Peer, dismissal: Dismissal) -> Bool {
+  any entry in journal {
+    entry.at == at and entry.node == dismisser and entry.decision == :dismissed(dismissal)
+  }
 }
 
 fn Network.receive(edit self, from: Peer, to: Peer, packet: Packet) {
@@ -218,6 +255,9 @@ fn Network.receive(edit self, from: Peer, to: Peer, packet: Packet) {
 }
 
 fn Network.receive_message(edit self, from: Peer, to: Peer, message: Message) {
+  // Rubbish is neither delivered nor passed on.
+  claim message.is_valid or (identical(@history, old @history) and identical(@queue, old @queue))
+
   match @host(to).node.receive_message(from, message, @now) {
     :rubbish | :duplicate(false) => {}
     :duplicate(true) => @send_receipt(to, from, message.id)
