@@ -33,6 +33,49 @@ test "publishing repeats up to its own end or the run's, whichever is first" {
   expect history.publications.map(one => one.at) == [2s, 2s, 4s, 4s, 7s, 8s]
 }
 
+test "first heartbeats are spread out in the order of the nodes, and none comes after the end" {
+  pairs = "nodes a,b,c,d,e,f\ntopic t all\nlink a b 1h\nlink c d 1h\nlink e f 1h\nset heartbeat 6s"
+  expect played("{pairs}\nrun 4s").journal.map(entry => (entry.at, Int(entry.node)))
+    == [(0s, 0), (1s, 1), (2s, 2), (3s, 3), (4s, 4)]
+}
+
+test "steps at one time run in the order of their lines, even if one of them is a repeat" {
+  publishing = "at 2s publish a news every 1s until 3s"
+  expect delays(played("{chain}\n{publishing}\nat 3s faulty a").publications[1]) == [10ms, 30ms]
+  expect delays(played("{chain}\nat 3s faulty a\n{publishing}").publications[1]) == [none, none]
+}
+
+test "a step comes before a packet or a heartbeat at the same time" {
+  history = played("""
+    {chain}
+    at 1s publish b news
+    at 1.01s show a
+    at 2s show a
+    at 2.001s show a
+    """)
+  expect history.snapshots.map(one => one.neighbors[Peer(1)].reputation.credit) == [0, 1, 0.95]
+}
+
+test "after a dismissal or a refusal, both nodes wait" {
+  dismissed = played("{chain}\nat 1s faulty b\nat 1.5s publish b news\nat 2.1s show a,b")
+  expect dismissed.snapshots[0].neighbors[Peer(1)].waits_until[Topic(0)] == 12s
+  expect dismissed.snapshots[1].neighbors[Peer(0)].waits_until[Topic(0)] == 12.01s
+
+  // When c invites b, b's mesh is full with a.
+  refused = played("""
+    nodes a,c,b
+    topic news all
+    link a,c b 10ms
+    set mesh-size 1
+    set mesh-max 1
+    set mesh-own 0
+    set heartbeat 900ms
+    at 1s show b,c
+    """)
+  expect refused.snapshots[0].neighbors[Peer(1)].waits_until[Topic(0)] == 10.31s
+  expect refused.snapshots[1].neighbors[Peer(2)].waits_until[Topic(0)] == 10.32s
+}
+
 const crowd = """
   nodes n1..n30
   topic news all
@@ -197,6 +240,22 @@ test "a disconnected node gets nothing until it's back in a mesh" {
   expect history.publications.map(one => one.audience[Peer(2)].role) == [:offline, :honest, :honest]
 }
 
+test "a message from an offline publisher counts, and reaches nobody" {
+  history = chain_with("at 1s disconnect a\nat 2s publish a news")
+  expect delays(history.publications[0]) == [none, none]
+}
+
+test "a listener has the role that it had when the message was published" {
+  (step, role) = each(
+    ("slow c 1ms", Role.slow),
+    ("faulty c 1%", Role.faulty),
+    ("lazy c\nat 1s faulty c", Role.faulty),
+    ("lazy c\nat 1s disconnect c", Role.offline),
+  )
+  history = chain_with("at 1s {step}\nat 2s publish a news\nat 2.001s honest c")
+  expect history.publications[0].audience[Peer(2)].role == role
+}
+
 test "a link stays down until both of its ends are back" {
   history = chain_with("at 1s disconnect a,b\nat 2s reconnect a\nat 5s publish a news")
   expect delays(history.publications[0]) == [none, none]
@@ -344,6 +403,60 @@ test "whatever peers do, each delivery earns one credit, and those who do their 
   }
 }
 
+type Few = Int where 0 <= it <= 2
+type Latency = instant | even | uneven
+
+// Settings that mischief_script doesn't try. The deadline only just fits the longest round trip.
+data Setup {
+  own: Few,
+  others: Few,
+  spare: Few,
+  latency: Latency,
+  has_quick_heartbeat: Bool,
+  has_short_wait: Bool,
+}
+
+fn setup_script(setup: Setup, plot: [(Second, Culprit, Mischief)]) -> Text {
+  (latency, deadline) = match setup.latency {
+    :instant => ("0ms", 1us)
+    :even => ("100ms", 200ms)
+    :uneven => ("0ms..400ms", 800ms)
+  }
+
+  """
+    {mischief_script(plot).replace("0ms..250ms", latency)}
+    set deadline {deadline}
+    set mesh-own {setup.own}
+    set mesh-size {setup.own + setup.others}
+    set mesh-max {setup.own + setup.others + setup.spare}
+    set heartbeat {if setup.has_quick_heartbeat { 250ms } else { 1s }}
+    set wait {if setup.has_short_wait { 1ms } else { 2s }}
+    """
+}
+
+test "under any settings, a peer is only blamed for what the script had it do" (
+  setup: Setup,
+  plot: List<(Second, Culprit, Mischief)>,
+  seed: u8,
+) {
+  var network = Network(script.parse("{setup_script(setup, plot)}\nset fade 0%"), seed)
+  while network.advance() {}
+
+  for number, host in network.hosts {
+    for peer, record in host.node.neighbors {
+      deeds = plot.filter(step => Peer(step.1) == peer).map(step => step.2)
+      if not deeds.any(deed => deed is :faulty | :half_faulty) {
+        expect record.reputation.invalid == 0
+      }
+
+      was_cut_off = plot.any(step => step.1 == number and step.2 is :flap | :leave)
+      if not was_cut_off and deeds.all(deed => deed == :honest) {
+        expect record.reputation.missed == 0
+      }
+    }
+  }
+}
+
 fn expect_mutual_meshes(text: Str, seed: Int) {
   var network = Network(script.parse(text), seed)
   while network.advance() {}
@@ -363,6 +476,14 @@ test "once the packets have landed, two nodes agree on whether they're partners"
 ) {
   wait = if has_short_wait { 1ms } else { 2s }
   expect_mutual_meshes("{mischief_script(plot)}\nset wait {wait}", seed)
+}
+
+test "under any settings, partnerships end up mutual" (
+  setup: Setup,
+  plot: List<(Second, Culprit, Mischief)>,
+  seed: u8,
+) {
+  expect_mutual_meshes(setup_script(setup, plot), seed)
 }
 
 test "a rejection that's delayed past the wait doesn't leave a one-sided partnership" {
