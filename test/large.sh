@@ -18,3 +18,9 @@ if grep -E ' good[0-9]+ +news +(missed|invalid)' out; then
   echo "an honest node was blamed"
   exit 1
 fi
+
+# The table has a row for each dismissal that its title counts.
+for reason in 'invalid messages' 'missed duties' overcrowding; do
+  rows=$(grep -cE " news +$reason " out)
+  grep -qE "^Dismissals:.* $rows for $reason" out
+done
