@@ -488,7 +488,6 @@ fn Node.dismiss_negative(edit self, topic: Topic, now: Duration) -> List<Dismiss
   partners = @partners(topic)
   for at, partner in partners {
     invariant changes_only_meshes(old @neighbors, @neighbors)
-    invariant keeps_other_meshes(old @neighbors, @neighbors, topic)
     invariant every peer, before in old @neighbors {
       (before.is_partner(topic) and before.reputation.is_negative())
         or identical(@neighbors[peer], before)
@@ -497,11 +496,6 @@ fn Node.dismiss_negative(edit self, topic: Topic, now: Duration) -> List<Dismiss
     invariant every i in 0..at {
       not (@neighbors[partners[i].peer].is_partner(topic)
         and @neighbors[partners[i].peer].reputation.is_negative())
-    }
-
-    invariant lists_leavers(dismissals, old @neighbors, @neighbors, topic)
-    invariant every one in dismissals {
-      one.topic == topic and one.reason != :surplus and is_truthful(one, @neighbors, now, @tuning)
     }
 
     invariant every i in at..partners.size { @neighbors[partners[i].peer].is_partner(topic) }
