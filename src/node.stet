@@ -97,6 +97,9 @@ pub type Node {
     every id, _ in old @seen { @seen.has(id) }
   }
 
+  // Only the message itself can use up its id, so nothing else can keep it out.
+  claim every method except [publish, receive_message] { identical(@seen, old @seen) }
+
 spec fn earns_nothing(earlier: Neighbor?, after: Neighbor) -> Bool {
   before = earlier else return after.first_deliveries == 0 and after.reputation.credit == 0
   after.first_deliveries == before.first_deliveries
@@ -196,6 +199,7 @@ fn as_candidate(peer: Peer, neighbor: Neighbor) -> Candidate {
 pub fn Node.publish(edit self, id: MessageId, topic: Topic, now: Duration) -> List<Peer> {
   // Nobody can earn credit by sending it back.
   claim @seen.has(id)
+  claim every other, _ in @seen { other == id or (old @seen).has(other) }
 
   claim every peer: Peer { result.has(peer) == is_in_mesh(@neighbors, peer, topic) }
 
@@ -209,6 +213,7 @@ pub fn Node.receive_message(edit self, from: Peer, message: Message, now: Durati
 
   // A valid message is no longer new, but rubbish doesn't use up its id.
   claim if message.is_valid { @seen.has(message.id) } else { identical(@seen, old @seen) }
+  claim every other, _ in @seen { other == message.id or (old @seen).has(other) }
 
   // The first sender gets the credit, and nobody else gets any.
   claim if result is :first(_) {
