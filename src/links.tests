@@ -27,3 +27,8 @@ test "each node dials as many as it picks, and both ends agree on each link" (se
 
 expect wired("nodes a,b,c\nlink all all 1ms pick 72057594037927936").all(own => own.size == 2)
 expect wired("nodes a,b,c\nlink all all 1ms pick 0").all(own => own.is_empty())
+
+test "latencies are drawn from the whole of their range" {
+  latencies = wired("nodes n1..n100\nlink n1 all 1us..3us")[0].map((_, link) => link.latency)
+  expect Set.of(latencies) == Set.of([1us, 2us, 3us])
+}

@@ -72,6 +72,12 @@ test "after a dismissal or a refusal, both nodes wait" {
     set heartbeat 900ms
     at 1s show b,c
     """)
+  expect refused.journal.has(Entry {
+    at: 310ms,
+    node: Peer(2),
+    decision: :refused(Peer(1), Topic(0), :mesh_full),
+  })
+
   expect refused.snapshots[0].neighbors[Peer(1)].waits_until[Topic(0)] == 10.31s
   expect refused.snapshots[1].neighbors[Peer(2)].waits_until[Topic(0)] == 10.32s
 }
@@ -96,6 +102,11 @@ test "an honest crowd gets every message, and nobody is blamed" {
 test "a seed repeats its run, and another seed gives another" {
   expect played(crowd, 7) == played(crowd, 7)
   expect played(crowd, 7) != played(crowd, 8)
+}
+
+test "the seed decides ties, even when the links are fixed" {
+  star = "nodes n0..n20\ntopic news all\nlink n0 all 10ms\nrun 1ms"
+  expect played(star, 7).journal != played(star, 8).journal
 }
 
 // Each is when, by whom, of whom and why.
@@ -126,6 +137,53 @@ test "a slow node is dismissed only if its answer misses the deadline" {
   history = chain_with("at 1s slow b 481ms\nat 2s publish a news")
   expect delays(history.publications[0]) == [10ms, 511ms]
   expect dismissals(history) == [(2.7s, 0, 1, node.Reason.missed_duties)]
+}
+
+test "a copy does a duty up to the deadline, and not after it" {
+  // The message reaches b by way of c, so b answers with its own copy, 320ms after a's left.
+  (deadline, owed) = each((320ms, 0), (320ms - 1us, 1))
+  history = played("""
+    nodes a,b,c
+    topic news all
+    link c a,b 10ms
+    link a b 300ms
+    set deadline {deadline}
+    at 2.1s publish a news
+    at 2.9s show a
+    """)
+  expect history.snapshots[0].neighbors[Peer(1)].duties.size == owed
+}
+
+test "a late duplicate gets a receipt, unless the node is lazy" {
+  // The slow link brings c the message after b has had it, and has become c's partner again.
+  (behavior, owed) = each(("honest", 0), ("lazy", 1))
+  history = played("""
+    {chain}
+    link a c 2s
+    set deadline 5s
+    at 3s {behavior} b
+    at 3s publish a news
+    at 3.015s disconnect b
+    at 3.015s reconnect b
+    at 5.1s show c
+    """)
+  expect history.snapshots[0].neighbors[Peer(1)].duties.size == owed
+}
+
+test "a slow node's invitations and rejections are late too" {
+  history = played("""
+    {chain}
+    set heartbeat 30s
+    at 0s slow a 500ms
+    at 0.51s show b
+    at 0.511s show b
+    at 1s faulty b
+    at 1s publish b news
+    at 30.51s show b
+    at 30.511s show b
+    """)
+  expect history.snapshots.map(one => one.neighbors[Peer(0)].is_partner(Topic(0)))
+    == [false, true, true, false]
 }
 
 test "what a slow node is holding isn't passed by what it sends after it recovers" {
@@ -266,6 +324,11 @@ test "a packet on its way is lost, however soon the link is back" {
   expect delays(history.publications[0]) == [none, none]
 }
 
+test "reconnecting a node that never left changes nothing" {
+  scene = "at 2s publish a news every 1s\nat 8s show all"
+  expect chain_with("{scene}\nat 2.005s reconnect all") == chain_with(scene)
+}
+
 test "a dismissed node gains nothing by reconnecting" {
   scene = """
     {chain}
@@ -298,6 +361,7 @@ fn flapping(name: Str) -> Text {
 test "a penalty fades at the same pace through a long absence, or through many reconnections" {
   absence = each(
     "",
+    "at 2.5s disconnect b",  // It's gone before it can be dismissed, so it has no wait.
     "at 3.5s disconnect b",
     "at 3.5s disconnect a",
     "at 3.5s disconnect b\nat 149.5s reconnect b",

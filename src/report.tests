@@ -1,5 +1,6 @@
 import ./history { Listener, Publication }
 import ./ids { Peer }
+import ./neighbor { Connection }
 import ./node { Dismissal, Invitation }
 import ./script
 import ./tuning { Points }
@@ -141,6 +142,32 @@ test "coverage has a row for each topic and role, and its timeline counts only h
     "3s 100.0% ########################################",
     "42s 33.3% #############...........................",
     "45s 0.0% ........................................",
+  ]
+}
+
+test "an invitation or a refusal is listed with its topic" {
+  invitation = Invitation { peer: Peer(2), topic: Topic(1), score: 1.5 }
+  report = written(History {
+    journal: [
+      Entry { at: 1s, node: Peer(1), decision: :invited(invitation) },
+      Entry { at: 2s, node: Peer(2), decision: :refused(Peer(1), Topic(1), :waiting) },
+    ],
+  })
+
+  expect section_lines(report, "Invitations")[2..]
+    == ["1.000s bob invited cat sport score 1.50", "2.000s cat refused bob sport waiting period"]
+}
+
+test "neighbors are shown in the order that they were declared, with each of their meshes" {
+  var partner = Neighbor()
+  partner.connect(Connection { is_dialed: true, topics: Set.of([Topic(0), Topic(1)]) })
+  partner.admit(Topic(1), 0s)
+  partner.keep_out(Topic(0), 5s)
+  neighbors = Map.of_pairs([(Peer(2), partner), (Peer(1), Neighbor())])
+  report = written(History { snapshots: [Snapshot { at: 1s, node: Peer(0), neighbors }] })
+  expect section_lines(report, "Neighbors of ann")[2..] == [
+    "bob 0.00 0.00 0.00 0.00 0 down -",
+    "cat 0.00 0.00 0.00 0.00 0 dialed in sport, out of news until 5.000s",
   ]
 }
 
