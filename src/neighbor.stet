@@ -91,7 +91,12 @@ pub fn Neighbor.new() -> Neighbor { Neighbor {} }
 
 pub fn Neighbor.is_partner(self, topic: Topic) -> Bool { @partner_since.has(topic) }
 
-pub fn Neighbor.is_dialed(self) -> Bool { @connection?.is_dialed else false }
+pub fn Neighbor.is_dialed(self) -> Bool {
+  // The claims about kept places call this, so they would share any slip in it.
+  claim result == (@connection is some(connection) and connection.is_dialed)
+
+  @connection?.is_dialed else false
+}
 
 pub fn Neighbor.connect(edit self, take connection: Connection) { @connection = connection }
 

@@ -131,7 +131,12 @@ fn Network.advance(edit self) -> Bool {
 }
 
 fn Network.take_step(edit self, index: Int, step: Step) {
+  // Reconnecting erases no penalty or duty, and shortens no wait, at either end of a link.
+  claim if step.action is :disconnect | :reconnect { remembers_all(old @hosts, @hosts) }
+
   for peer in step.nodes {
+    invariant if step.action is :disconnect | :reconnect { remembers_all(old @hosts, @hosts) }
+
     match step.action {
       :publish(topic, _) => @publish(peer, topic)
       :behave(behavior) => @host(peer).behavior = behavior
@@ -239,6 +244,11 @@ spec fn is_noted(journal: [Entry], at: Duration, dismisser: Peer, dismissal: Dis
 }
 
 fn Network.receive(edit self, from: Peer, to: Peer, packet: Packet) {
+  // Rubbish is neither delivered nor passed on.
+  claim if packet is :message(message) and not message.is_valid {
+    identical(@history, old @history) and identical(@queue, old @queue)
+  }
+
   match packet {
     :message(message) => @receive_message(from, to, message)
     :receipt(id) => @host(to).node.receive_receipt(from, id, @now)
@@ -255,9 +265,6 @@ fn Network.receive(edit self, from: Peer, to: Peer, packet: Packet) {
 }
 
 fn Network.receive_message(edit self, from: Peer, to: Peer, message: Message) {
-  // Rubbish is neither delivered nor passed on.
-  claim message.is_valid or (identical(@history, old @history) and identical(@queue, old @queue))
-
   match @host(to).node.receive_message(from, message, @now) {
     :rubbish | :duplicate(false) => {}
     :duplicate(true) => @send_receipt(to, from, message.id)
