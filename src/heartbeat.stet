@@ -310,7 +310,6 @@ fn Node.trim(edit self, topic: Topic, now: Duration) -> List<Dismissal> {
   var dismissals = List<Dismissal>()
   for at, spare in selection.passed_over {
     invariant changes_only_meshes(old @neighbors, @neighbors)
-    invariant keeps_other_meshes(old @neighbors, @neighbors, topic)
     invariant every peer, before in old @neighbors {
       @neighbors[peer].is_partner(topic)
         == (before.is_partner(topic)
@@ -321,15 +320,6 @@ fn Node.trim(edit self, topic: Topic, now: Duration) -> List<Dismissal> {
       == own_count(old @neighbors, topic) - selection.passed_over[..at].count(one => one.is_dialed)
 
     invariant partner_count(@neighbors, topic) == partner_count(old @neighbors, topic) - at
-    invariant dismissals.size == at
-    invariant lists_leavers(dismissals, old @neighbors, @neighbors, topic)
-    invariant every one in dismissals {
-      one.topic == topic and one.reason == :surplus and is_truthful(one, @neighbors, now, @tuning)
-    }
-
-    invariant every peer, before in old @neighbors {
-      before.is_partner(topic) or identical(@neighbors[peer], before)
-    }
 
     prove (old @neighbors).get(spare.peer) is some(known)
       and known.is_partner(topic)

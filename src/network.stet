@@ -135,8 +135,6 @@ fn Network.take_step(edit self, index: Int, step: Step) {
   claim if step.action is :disconnect | :reconnect { remembers_all(old @hosts, @hosts) }
 
   for peer in step.nodes {
-    invariant if step.action is :disconnect | :reconnect { remembers_all(old @hosts, @hosts) }
-
     match step.action {
       :publish(topic, _) => @publish(peer, topic)
       :behave(behavior) => @host(peer).behavior = behavior

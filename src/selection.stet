@@ -69,19 +69,12 @@ pub fn select(
     invariant reserved_left == max(owed - candidates[..at].count(one => one.is_dialed), 0)
     invariant selection.chosen.count(one => one.is_dialed) + reserved_left >= owed
     invariant selection.chosen.size + reserved_left + open_left == max(places, owed)
-    invariant selection.chosen.size <= at and (open_left == 0 or selection.chosen.size == at)
     invariant is_permutation(selection.chosen + selection.passed_over, candidates[..at])
-    invariant every one in candidates[..at] {
-      selection.chosen.has(one) or selection.passed_over.has(one)
-    }
 
     invariant selection.chosen.count(one => one.is_dialed)
         + selection.passed_over.count(one => one.is_dialed)
       == candidates[..at].count(one => one.is_dialed)
     invariant selection.passed_over.is_empty() or open_left == 0
-    invariant reserved_left == 0
-      or selection.chosen.count(one => one.is_dialed) + reserved_left == owed
-    invariant reserved_left == 0 or every loser in selection.passed_over { not loser.is_dialed }
     invariant every winner in selection.chosen {
       every later in candidates[at..] { winner.score >= later.score }
     }
