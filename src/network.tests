@@ -205,6 +205,38 @@ test "what a slow node was holding is lost when it disconnects, and no longer de
   expect history.publications.map(delays) == [[none, none], [10ms, 30ms]]
 }
 
+test "a partner isn't blamed for a copy that was still being held when the link went down" {
+  // The copy is due to leave at 4s, and a step comes before a packet at the same time.
+  (leaver, at) = (each("a", "b"), each(2s, 3s, 4s))
+  history = chain_with("""
+    at 1s slow a 2s
+    at 2s publish a news
+    at 2s honest a
+    at {at} disconnect {leaver}
+    at {at} reconnect {leaver}
+    at 9s show a
+    """)
+  expect delays(history.publications[0]) == [none, none]
+  expect dismissals(history) == []
+  expect history.snapshots[0].neighbors[Peer(1)].reputation.score() == 0
+}
+
+test "a lazy partner can't escape a duty by reconnecting once the copy has left" {
+  history = played("""
+    nodes a,b
+    topic news all
+    link a b 0ms
+    at 1s slow a 2s
+    at 1s lazy b
+    at 2s publish a news
+    at 4.000001s disconnect b
+    at 4.000001s reconnect b
+    at 5.1s show a
+    """)
+  expect delays(history.publications[0]) == [2s]
+  expect history.snapshots[0].neighbors[Peer(1)].reputation.score() == -2
+}
+
 test "a slow node's delay doesn't add up, and it's still slow after reconnecting" {
   history = chain_with("""
     at 1s slow a 100ms
