@@ -553,6 +553,24 @@ test "under any settings, a peer is only blamed for what the script had it do" (
   }
 }
 
+// No packet is ever on its way along an instant link when that goes down, so no answer is lost.
+test "on instant links, no disconnection gets a peer blamed that does its share" (
+  setup: Setup,
+  plot: List<(Second, Culprit, Mischief)>,
+  seed: u8,
+) {
+  text = setup_script(Setup { ..setup, latency: :instant }, plot)
+  var network = Network(script.parse("{text}\nset fade 0%"), seed)
+  while network.advance() {}
+
+  culprits = plot.filter(step => step.2 is not :honest | :flap | :leave).map(step => Peer(step.1))
+  for host in network.hosts {
+    for peer, record in host.node.neighbors {
+      expect culprits.has(peer) or record.reputation.missed == 0
+    }
+  }
+}
+
 fn expect_mutual_meshes(text: Str, seed: Int) {
   var network = Network(script.parse(text), seed)
   while network.advance() {}
