@@ -35,7 +35,8 @@
   it's honest. Disconnecting it drops those packets, and ends that delay.
 - Two nodes have at most one link, which is the first that the script gives them.
 - Disconnecting ends partnerships, with no dismissal and no wait, and loses the packets on those links.
-  Duties still stand, so either side may be charged for an answer that was lost.
+  Duties for copies that have left still stand, so either side may be charged for a copy or an answer
+  that was lost on the way. Nothing is owed for a copy that was due to leave at that moment or later.
 - Refusing an invitation during a wait starts the wait again, so it may end later than a dismissal's line says.
 - Any score below zero is negative, even -0.01. Fading rounds down, so unless `fade` is 0% every penalty
   ends. At the defaults, one invalid message keeps a neighbor out for about 100 seconds.

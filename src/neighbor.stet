@@ -145,6 +145,11 @@ pub fn Neighbor.penalize_invalid(edit self, tuning: Tuning) { @reputation.penali
 
 pub fn Neighbor.assign_duty(edit self, id: MessageId, deadline: Duration) { @duties[id] = deadline }
 
+// Drops the duties whose deadlines are at the given time or later.
+pub fn Neighbor.withdraw_duties(edit self, due_from: Duration) {
+  @duties.retain((_, deadline) => deadline < due_from)
+}
+
 // A late answer leaves the duty in place, for the next heartbeat to count as missed.
 pub fn Neighbor.answer_duty(edit self, id: MessageId, now: Duration) {
   if @duties.get(id) is some(deadline) and now <= deadline { @duties.swap_remove(id) }

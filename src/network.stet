@@ -3,8 +3,8 @@ import random
 import ./history { Decision, Entry, History, Listener, Publication, Role, Snapshot }
 import ./ids { MessageId, Peer, Topic }
 import ./links { Link }
-import ./neighbor { Connection, keeps_account, keeps_waits }
-import ./node { Dismissal, Message, Node }
+import ./neighbor { Connection, keeps_waits }
+import ./node { Dismissal, Message, Node, has_left }
 import ./script { Behavior, Script, Step }
 
 type Packet =
@@ -131,8 +131,8 @@ fn Network.advance(edit self) -> Bool {
 }
 
 fn Network.take_step(edit self, index: Int, step: Step) {
-  // Reconnecting erases no penalty or duty, and shortens no wait, at either end of a link.
-  claim if step.action is :disconnect | :reconnect { remembers_all(old @hosts, @hosts) }
+  // Reconnecting erases no penalty, escapes no duty and shortens no wait, at either end of a link.
+  claim if step.action is :disconnect | :reconnect { remembers_all(old @hosts, @hosts, @now) }
 
   for peer in step.nodes {
     match step.action {
@@ -149,38 +149,43 @@ fn Network.take_step(edit self, index: Int, step: Step) {
   }
 }
 
-// Each node has the same scores, duties and waits for the neighbors that it knew.
-spec fn remembers_all(earlier: [Host], later: [Host]) -> Bool {
+// Each node has the same scores and waits for the neighbors that it knew. It has no new duties for
+// them, and all of those for copies that have left.
+spec fn remembers_all(earlier: [Host], later: [Host], now: Duration) -> Bool {
   later.size == earlier.size and every number, host in earlier {
-    every peer, before in host.node.neighbors {
+    later[number].node.tuning == host.node.tuning and every peer, before in host.node.neighbors {
       later[number].node.neighbors.get(peer) is some(after)
-        and keeps_account(before, after)
+        and after.reputation == before.reputation
         and keeps_waits(before, after)
+        and every id, deadline in after.duties { before.duties.get(id) == deadline }
+        and every id, deadline in before.duties {
+          if has_left(deadline, now, host.node.tuning) { after.duties.get(id) == deadline }
+        }
     }
   }
 }
 
 fn Network.disconnect(edit self, peer: Peer) {
-  claim remembers_all(old @hosts, @hosts)
+  claim remembers_all(old @hosts, @hosts, @now)
 
   edit host = @host(peer)
   host.is_online = false
   host.disconnections += 1
   host.last_departure = @now  // What it was holding is lost.
   for other in host.links.keys() {
-    invariant remembers_all(old @hosts, @hosts)
+    invariant remembers_all(old @hosts, @hosts, @now)
 
-    @host(peer).node.disconnect(other)
-    @host(other).node.disconnect(peer)
+    @host(peer).node.disconnect(other, @now)
+    @host(other).node.disconnect(peer, @now)
   }
 }
 
 fn Network.reconnect(edit self, peer: Peer) {
-  claim remembers_all(old @hosts, @hosts)
+  claim remembers_all(old @hosts, @hosts, @now)
 
   @host(peer).is_online = true
   for other in @host(peer).links.keys() {
-    invariant remembers_all(old @hosts, @hosts)
+    invariant remembers_all(old @hosts, @hosts, @now)
 
     if @host(other).is_online {
       @introduce(peer, other)

@@ -21,7 +21,7 @@ import ./selection { Candidate, Selection, count_dialed, select }
 import ./tuning { Points, Tuning }
 
 pub type Node {
-  tuning: Tuning,
+  pub readonly tuning: Tuning,
   pub readonly topics: Set<Topic>,
   pub readonly neighbors: Map<Peer, Neighbor> = Map(),  // including those that have disconnected
   pub readonly seen: Map<MessageId, Duration> = Map(),  // when each valid message first came
@@ -41,8 +41,8 @@ pub type Node {
     }
   }
 
-  // Only messages, receipts and time touch a score or a duty. So reconnecting escapes neither.
-  claim every method except [heartbeat, receive_message, receive_receipt, record_sent] {
+  // Nothing else touches a score or a duty, and each of these says just what it does to them.
+  claim every method except [heartbeat, receive_message, receive_receipt, record_sent, disconnect] {
     every peer, before in old @neighbors {
       @neighbors.get(peer) is some(after) and keeps_account(before, after)
     }
@@ -153,11 +153,27 @@ pub fn Node.connect(edit self, peer: Peer, take connection: Connection) {
   @neighbors.get_or_insert(peer, Neighbor()).connect(connection)
 }
 
-pub fn Node.disconnect(edit self, peer: Peer) {
+// Copies that were due to leave now or later are dropped with the link.
+pub fn Node.disconnect(edit self, peer: Peer, now: Duration) {
   claim @neighbors[peer].connection is none and @neighbors[peer].partner_since.is_empty()
   claim changes_only_record(old @neighbors, @neighbors, peer)
+  claim @neighbors[peer].reputation == (old @neighbors)[peer].reputation
 
-  @neighbors[peer].disconnect()
+  // The neighbor still owes an answer for each copy that has left, and for no other.
+  claim every id: MessageId {
+    deadline = (old @neighbors)[peer].duties.get(id)
+    @neighbors[peer].duties.get(id)
+      == if deadline is some(due) and has_left(due, now, @tuning) { deadline } else { none }
+  }
+
+  edit neighbor = @neighbors[peer]
+  neighbor.disconnect()
+  neighbor.withdraw_duties(now + @tuning.deadline)
+}
+
+// Whether the copy behind a duty left before now. record_sent counts a deadline from its leaving.
+pub spec fn has_left(deadline: Duration, now: Duration, tuning: Tuning) -> Bool {
+  deadline < now + tuning.deadline
 }
 
 pub fn Node.partners(self, topic: Topic) -> List<Candidate> {

@@ -35,7 +35,7 @@ test "a neighbor that rejects the node is replaced, and isn't invited until the 
   node.receive_rejection(Peer(0), news, 1s)
   expect node.heartbeat(2s).invitations == [Invitation { peer: Peer(4), topic: news, score: 0 }]
 
-  for peer in [0, 1] { node.disconnect(Peer(peer)) }
+  for peer in [0, 1] { node.disconnect(Peer(peer), 2s) }
   node.connect(Peer(0), subscriber(true))
   expect node.heartbeat(10s) == Upkeep {}
   expect node.heartbeat(11s).invitations == [Invitation { peer: Peer(0), topic: news, score: 0 }]
@@ -115,7 +115,7 @@ test "rubbish doesn't keep out the real message, and its sender stays out after 
     },
   ]
 
-  node.disconnect(Peer(0))
+  node.disconnect(Peer(0), 2s)
   node.connect(Peer(0), subscriber(true))
   expect node.heartbeat(20s) == Upkeep {}
   expect node.receive_invitation(Peer(0), news, 20s) == :refused(:negative_score)
@@ -294,7 +294,7 @@ test "a node agrees with a plain model" (moves: List<Move>, seed: u8) {
         for topic in 0..2 { follow_upkeep(edit model, upkeep, topic, now) }
       }
       :toggle_link(who, is_dialed) => if model[who].is_up {
-        node.disconnect(Peer(who))
+        node.disconnect(Peer(who), now)
         model[who].is_up = false
         model[who].meshes = [false; 2]
       } else {
