@@ -1,3 +1,5 @@
+import tasks
+
 const news = Topic(0)
 const sport = Topic(1)
 
@@ -171,6 +173,35 @@ test "a heartbeat draws lots among equal scores" {
   })
 
   for peer in 0..8 { expect 0 < meshes.count(mesh => mesh.has(peer)) < 30 }
+}
+
+type Deed = invite | reject | answer | repeat | spoil | reconnect
+
+// This takes well under a second, and minutes if the node goes through its neighbors each time.
+test "what one neighbor does costs no more for there being many others" {
+  set_time_limit(120s)
+  deed = each(Deed.all)
+  partners = tasks.isolated(limits: tasks.Limits { cpu: :total(10s) }, () => {
+    var node = node_with(100_000)
+    _ = node.publish(MessageId(7), news, 0s)
+    for peer in node.neighbors.keys() {
+      match deed {
+        :invite => _ = node.receive_invitation(peer, news, 1s)
+        :reject => node.receive_rejection(peer, news, 1s)
+        :answer => node.receive_receipt(peer, MessageId(7), 1s)
+        :repeat => _ = node.receive_message(peer, valid(7), 1s)
+        :spoil => _ = node.receive_message(peer, rubbish(7), 1s)
+        :reconnect => {
+          node.disconnect(peer, 1s)
+          node.connect(peer, subscriber(false))
+        }
+      }
+    }
+
+    node.mesh().size
+  })
+
+  expect partners == if deed == :invite { 6 } else { 0 }
 }
 
 // A plain model of one neighbor, written from README.md. Points are in hundredths.
