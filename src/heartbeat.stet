@@ -262,6 +262,7 @@ fn Node.admit(edit self, peer: Peer, topic: Topic, now: Duration) {
     == own_count(old @neighbors, topic) + Int((old @neighbors)[peer].is_dialed())
 
   @neighbors[peer].admit(topic, now)
+  @mesh_sizes.increment(topic)
 }
 
 // Returns the neighbors that could be invited.
@@ -359,8 +360,8 @@ fn Node.dismiss(edit self, peer: Peer, topic: Topic, reason: Reason, now: Durati
     == own_count(old @neighbors, topic)
       - Int((old @neighbors)[peer].is_partner(topic) and (old @neighbors)[peer].is_dialed())
 
-  edit neighbor = @neighbors[peer]
-  neighbor.keep_out(topic, now + @tuning.wait)
+  @keep_out(peer, topic, now)
+  neighbor = @neighbors[peer]
   waits_until = neighbor.waits_until[topic]
   Dismissal { peer, topic, reason, reputation: neighbor.reputation, waits_until }
 }

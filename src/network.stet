@@ -165,6 +165,11 @@ spec fn remembers_all(earlier: [Host], later: [Host], now: Duration) -> Bool {
   }
 }
 
+proof fn still_remembers(start: [Host], middle: [Host], end: [Host], now: Duration) {
+  require remembers_all(start, middle, now), remembers_all(middle, end, now)
+  claim remembers_all(start, end, now)
+}
+
 fn Network.disconnect(edit self, peer: Peer) {
   claim remembers_all(old @hosts, @hosts, @now)
 
@@ -175,9 +180,17 @@ fn Network.disconnect(edit self, peer: Peer) {
   for other in host.links.keys() {
     invariant remembers_all(old @hosts, @hosts, @now)
 
-    @host(peer).node.disconnect(other, @now)
-    @host(other).node.disconnect(peer, @now)
+    spec before = @hosts
+    @cut_link(peer, other)
+    proof still_remembers(old @hosts, before, @hosts, @now)
   }
+}
+
+fn Network.cut_link(edit self, peer: Peer, other: Peer) {
+  claim remembers_all(old @hosts, @hosts, @now)
+
+  @host(peer).node.disconnect(other, @now)
+  @host(other).node.disconnect(peer, @now)
 }
 
 fn Network.reconnect(edit self, peer: Peer) {

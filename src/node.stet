@@ -25,8 +25,13 @@ pub type Node {
   pub readonly topics: Set<Topic>,
   pub readonly neighbors: Map<Peer, Neighbor> = Map(),  // including those that have disconnected
   pub readonly seen: Map<MessageId, Duration> = Map(),  // when each valid message first came
+  mesh_sizes: Map<Topic, Int> = Map(),  // saves counting the partners at every invitation
   rng: random.Rng,
 }
+  claim every topic: Topic {
+    (@mesh_sizes.get(topic) else 0) == partner_count(@neighbors, topic)
+  }
+
   // No neighbor is forgotten, and nothing shortens a waiting period.
   claim every method {
     every peer, before in old @neighbors {
@@ -56,7 +61,7 @@ pub type Node {
   }
 
   // Nothing else changes who's in a mesh, so the claims of these cover every joining and leaving.
-  // Those after heartbeat are its private steps.
+  // Those after heartbeat are their private steps.
   claim every method except [
     disconnect,
     receive_invitation,
@@ -68,6 +73,7 @@ pub type Node {
     admit,
     trim,
     dismiss,
+    keep_out,
   ] {
     every peer, before in old @neighbors {
       @neighbors.get(peer) is some(after) and identical(after.partner_since, before.partner_since)
@@ -167,6 +173,10 @@ pub fn Node.disconnect(edit self, peer: Peer, now: Duration) {
   }
 
   edit neighbor = @neighbors[peer]
+  for topic, edit size in @mesh_sizes {
+    if neighbor.is_partner(topic) { size -= 1 }
+  }
+
   neighbor.disconnect()
   neighbor.withdraw_duties(now + @tuning.deadline)
 }
@@ -331,11 +341,11 @@ pub fn Node.receive_invitation(edit self, from: Peer, topic: Topic, now: Duratio
 
   if @refusal(from, topic, now) is some(refusal) {
     // Both sides wait. If only one did, each could keep inviting the other during its wait.
-    @neighbors[from].keep_out(topic, now + @tuning.wait)
+    @keep_out(from, topic, now)
     return :refused(refusal)
   }
 
-  @neighbors[from].admit(topic, now)
+  @admit(from, topic, now)
   :accepted
 }
 
@@ -351,7 +361,8 @@ fn Node.refusal(self, peer: Peer, topic: Topic, now: Duration) -> Refusal? {
 
   neighbor = @neighbors[peer]
   if neighbor.refusal(topic, now) is some(refusal) { return refusal }
-  if @partners(topic).size >= @tuning.mesh_max and not neighbor.is_dialed() { return :mesh_full }
+  is_full = (@mesh_sizes.get(topic) else 0) >= @tuning.mesh_max
+  if is_full and not neighbor.is_dialed() { return :mesh_full }
   none
 }
 
@@ -361,5 +372,12 @@ pub fn Node.receive_rejection(edit self, from: Peer, topic: Topic, now: Duration
   claim @neighbors[from].waits_until[topic] >= now + @tuning.wait
   claim changes_only_place(old @neighbors, @neighbors, from, topic)
 
-  @neighbors[from].keep_out(topic, now + @tuning.wait)
+  @keep_out(from, topic, now)
+}
+
+// Takes the neighbor out of the topic's mesh, if it's there, and starts a full wait.
+fn Node.keep_out(edit self, peer: Peer, topic: Topic, now: Duration) {
+  edit neighbor = @neighbors[peer]
+  if neighbor.is_partner(topic) { @mesh_sizes[topic] -= 1 }
+  neighbor.keep_out(topic, now + @tuning.wait)
 }
