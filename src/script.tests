@@ -98,6 +98,16 @@ test "a mistake is reported with its line" {
   expect false
 }
 
+fn mistake_within_limits(text: Str) -> ScriptError? {
+  tasks.isolated(limits: tasks.Limits { cpu: :total(1s), memory: 1 << 24 }, () => {
+    _ = parse(text) catch e { return e }
+    none
+  })
+}
+
+expect mistake_within_limits("nodes n1..n10\ntopic t n1..n9999999999")
+  == ScriptError { line: 2, message: "there's no node named n11" }
+
 expect parse("topic t all") fails ScriptError { line: 1, .. }
 
 expect parse("\nset {each("mesh-size 7", "mesh-own 5", "mesh-max 3")}\n\n") fails ScriptError {
