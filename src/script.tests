@@ -108,6 +108,18 @@ fn mistake_within_limits(text: Str) -> ScriptError? {
 expect mistake_within_limits("nodes n1..n10\ntopic t n1..n9999999999")
   == ScriptError { line: 2, message: "there's no node named n11" }
 
+test "a list of nodes is refused at its first wrong name, however far it goes on" (extra: u32) {
+  list = "n1..n{11 + Int(extra) * 1000}"
+  (line, message) = each(
+    ("nodes {list}", "there's already a node named n1"),
+    ("topic t {list}", "there's no node named n11"),
+    ("link {list} all 1ms", "there's no node named n11"),
+    ("link all n2,{list} 1ms", "there's no node named n11"),
+    ("at 1s show {list}", "there's no node named n11"),
+  )
+  expect mistake_within_limits("nodes n1..n10\n{line}") == ScriptError { line: 2, message }
+}
+
 expect parse("topic t all") fails ScriptError { line: 1, .. }
 
 expect parse("\nset {each("mesh-size 7", "mesh-own 5", "mesh-max 3")}\n\n") fails ScriptError {
