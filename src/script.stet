@@ -91,12 +91,12 @@ fn Script.add_line(edit self, line: Int, parts: [Str]) {
 }
 
 fn Script.add_nodes(edit self, list: Str) {
-  for name in words.names(list) {
+  words.each_name(list, name => {
     if name == "all" { fail Mistake { message: "a node can't be named all" } }
     if not @nodes.add(name) {
       fail Mistake { message: "there's already a node named {name}" }
     }
-  }
+  })
 }
 
 fn Script.add_topic(edit self, name: Str, list: Str) {
@@ -121,9 +121,13 @@ fn Script.peers(self, list: Str) -> List<Peer> {
     return List.filled_by(@nodes.size, position => Peer(position))
   }
 
-  Set.of(words.names(list)).map(name => {
-    Peer(@nodes.position(name) else fail Mistake { message: "there's no node named {name}" })
+  var peers = Set<Peer>()
+  words.each_name(list, name => {
+    position = @nodes.position(name) else fail Mistake { message: "there's no node named {name}" }
+    _ = peers.add(Peer(position))
   })
+
+  peers.keys()
 }
 
 fn Script.action(self, at: Duration, verb: Str, nodes: [Peer], rest: [Str]) -> Action {

@@ -53,23 +53,21 @@ pub fn name(word: Str) -> Text {
   word
 }
 
-// Reads a list such as ann,n1..n3, which is ann, n1, n2 and n3.
-pub fn names(word: Str) -> List<Text> {
-  var found = List<Text>()
+// Reads a list such as ann,n1..n3, which is ann, n1, n2 and n3. The names are passed on one at a
+// time, so that a wrong one is refused before a long range has been spelled out.
+pub fn each_name(word: Str, handle: fn(Str) fails Mistake) {
   for item in word.split(',') {
     (first, rest) = item.cut_text("..")
     last = rest else {
-      found.push(name(item))
+      handle(name(item))
       continue
     }
 
     (stem, low) = numbered(name(first)) else fail expected("a range such as n1..n9", item)
     (last_stem, high) = numbered(last) else fail expected("a range such as n1..n9", item)
     if stem != last_stem or low > high { fail expected("a range such as n1..n9", item) }
-    for number in low..=high { found.push("{stem}{number}") }
+    for number in low..=high { handle("{stem}{number}") }
   }
-
-  found
 }
 
 // Splits n12 into n and 12. It refuses n012, since a range would spell that name differently.

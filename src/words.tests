@@ -11,6 +11,12 @@ expect percent(each("50", "101%", "-1%", "%")) fails Mistake { .. }
 expect weight("0.25") == 0.25 and weight("1000000") == 1_000_000
 expect weight(each("-1", "0.001", "1000000.01", "x")) fails Mistake { .. }
 
+fn names(word: Str) -> List<Text> {
+  var found = List<Text>()
+  each_name(word, one => found.push(one))
+  found
+}
+
 expect names("ann,n9..n11,0..1") == ["ann", "n9", "n10", "n11", "0", "1"]
 
 expect names(
