@@ -39,6 +39,16 @@ test "first heartbeats are spread out in the order of the nodes, and none comes 
     == [(0s, 0), (1s, 1), (2s, 2), (3s, 3), (4s, 4)]
 }
 
+test "first heartbeats are spread over the whole period, however many nodes share it" {
+  (count, micros) = each((3, 1_000_000), (600, 1000), (1001, 1000), (7, 1 << 60))
+  text = "nodes n1..n{count}\nset heartbeat {micros}us\nrun {micros}us"
+  firsts = Network(script.parse(text), 1).queue.unordered().map(one => one.at.micros()).sorted()
+  expect firsts.size == count
+  for number, at in firsts {
+    expect i128(at) * count <= i128(micros) * number < (i128(at) + 1) * count
+  }
+}
+
 test "steps at one time run in the order of their lines, even if one of them is a repeat" {
   publishing = "at 2s publish a news every 1s until 3s"
   expect delays(played("{chain}\n{publishing}\nat 3s faulty a").publications[1]) == [10ms, 30ms]
