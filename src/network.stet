@@ -85,7 +85,8 @@ fn Network.new(script: Script, seed: Int) -> Network {
 
     // The heartbeats are spread out, or every node would send its first invitations blindly at
     // once.
-    first_beat = script.tuning.heartbeat / script.nodes.size * number
+    micros = script.tuning.heartbeat.micros().mul_div(number, script.nodes.size, :floor) else never
+    first_beat = micros * 1us
     if first_beat <= script.length { network.schedule(first_beat, :heartbeat(peer)) }
   }
 
