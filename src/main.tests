@@ -67,6 +67,15 @@ test "the seed decides the run" with scenarios {
   })
 }
 
+test "the whole of the seed reaches the network" (seed: Int) with scenarios {
+  input = "nodes n1..n9\ntopic t all\nlink all all 1ms..90ms pick 2\nat 2s publish all t\nrun 3s"
+  plan = script.parse(input)
+  stdout = report.write(plan, network.run(plan, seed), true)
+  with_tool(() => {
+    expect run_command("--invitations --seed={seed}", input: input) == CommandResult { stdout }
+  })
+}
+
 test "each kind of failure has its message and exit code" with scenarios {
   with_tool(() => {
     expect run_command("", input: "nodes a\nat 1s lazy b")
