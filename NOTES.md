@@ -1,6 +1,22 @@
 # Notes
 
 ## Open questions
+- **Should a node that hears nothing try other partners?** Here it doesn't. A lazy partner is only found
+  out by being sent a message, so a node whose partners are all lazy has none to send, and keeps them
+  for good. With 500 of 1,000 nodes lazy and `pick 8`, seven honest nodes still got nothing after ten
+  minutes, though each had an honest neighbor. A node can't tell this from a quiet topic, so a cure would
+  be to swap a silent partner now and then, which would dismiss honest ones too. Nor does anything help a
+  node whose neighbors' meshes are all full: of ten honest nodes that dial one hub, four get nothing.
+- **Should a bad partner that leaves before it's dismissed have to wait?** Here it keeps its penalty, but
+  has no dismissal and no wait. At the defaults a penalty usually outlasts the wait anyway. With `wait 50s`
+  and `fade 50%`, one that sent rubbish at 2.1s was back at 14s by leaving at 2.5s, and at 53s by staying.
+  A wait after every disconnection would close this, and would keep honest nodes out too.
+- **Should a duty be forgiven if its copy or answer may have been lost with the link?** Here it isn't, so
+  that a lazy peer can't escape by reconnecting. But an honest publisher that drops out for a second, with
+  a copy on its way, blames its partners and refuses them for about a minute. The node that dropped out
+  could forgive what it's owed, which would give a lazy peer no escape of its own making.
+- **Should `honest` end a slow node's delay at once, and should deliveries after the run count?** Here a
+  node that was `slow 1h` stays an hour behind, and its messages count as delivered in a run of a minute.
 - **Which partners did a node "choose itself"?** Here they're the neighbors that it dialed, and not
   the ones that dialed it. Counting whoever it invited would let a crowd that dials in fill its mesh.
 - **What is a duty?** Here, a partner that's sent a message has to show in time that it's passing the
@@ -21,8 +37,7 @@
    long as its link stays up and the round trip fits in the deadline.
 
 ## Other rules
-- Messages travel only along meshes. One that's missed isn't fetched later, and a node whose neighbors'
-  meshes are all full may get nothing, even if everyone is honest.
+- Messages travel only along meshes, and one that's missed isn't fetched later.
 - Coverage counts every subscriber but the publisher, under the role that it had when the message was
   published. A message from an offline or faulty publisher counts too.
 - Meshes start empty. First heartbeats are spread evenly over one heartbeat, in the order that the nodes
@@ -32,15 +47,19 @@
   end is a mistake in the script.
 - A node has one behavior at a time. A lazy node still sends its own messages, and only subscribers publish.
 - A node's packets leave in order, so one that was slow is delayed by what it's still holding, even once
-  it's honest. Disconnecting it drops those packets, and ends that delay.
+  it's honest. Disconnecting it drops those packets, and ends that delay. Disconnecting their receiver
+  drops them too, but leaves the delay.
 - Two nodes have at most one link, which is the first that the script gives them.
 - Disconnecting ends partnerships, with no dismissal and no wait, and loses the packets on those links.
   Duties for copies that have left still stand, so either side may be charged for a copy or an answer
   that was lost on the way. Nothing is owed for a copy that was due to leave at that moment or later.
 - Refusing an invitation during a wait starts the wait again, so it may end later than a dismissal's line says.
 - Any score below zero is negative, even -0.01. Fading rounds down, so unless `fade` is 0% every penalty
-  ends. At the defaults, one invalid message keeps a neighbor out for about 100 seconds.
+  ends. At the defaults, one invalid message keeps a neighbor out for about 100 seconds, and one missed
+  duty for about a minute.
+- A heartbeat fades scores before it dismisses, so an `invalid-penalty` that fades to nothing in one
+  heartbeat, such as 0.5 at 99%, may get nobody dismissed.
 - A valid message is accepted, and earns credit, whatever its sender's score.
 - If the two penalties are equal, the reason given is invalid messages. Equal scores are ranked by lot.
-- A node remembers every neighbor and every message for the whole run.
+- A node remembers every neighbor and every message for the whole run. Only memory limits a script's size.
 - `fade` is at most 99%, and a setting in points is at most 1,000,000. The clock stops at about 36,000 years.
