@@ -135,3 +135,50 @@ test "shows invitations, and what a node remembers across a reconnection" with s
     expect not run_command("", input: input).stdout.contains("Invitations")
   })
 }
+
+fn expect_report(arguments: Str, input: Str, stdout: Str) {
+  with_tool(() => {
+    expect run_command(arguments, input: input) == CommandResult { stdout }
+  })
+}
+
+test "a publisher that drops out with a copy on its way takes its partner back" with scenarios {
+  input = """
+    nodes ann,bob
+    topic news all
+    link ann bob 20ms
+    at 2s publish ann news every 1s
+    at 2010ms disconnect ann
+    at 2900ms reconnect ann
+    at 6s show ann
+    run 6s
+    """
+  stdout = """
+    2 nodes, 5 messages, 6s
+
+    Coverage
+    topic  receivers  delivered  coverage  median  slowest
+    news   honest           3/5     60.0%  0.020s   0.020s
+
+    Coverage of honest receivers, by time of publishing
+    from  coverage
+      2s      0.0%  ........................................
+      3s      0.0%  ........................................
+      4s    100.0%  ########################################
+      5s    100.0%  ########################################
+      6s    100.0%  ########################################
+
+    Dismissals: none
+
+    Invitations and refusals
+      time  node  decision  neighbor  topic  grounds
+    0.000s  ann   invited   bob       news   score 0.00
+    3.000s  ann   invited   bob       news   score 0.00
+
+    Neighbors of ann at 6s
+    neighbor  score  credit  missed  invalid  firsts  link    meshes
+    bob        0.00    0.00    0.00     0.00       0  dialed  in news
+
+    """
+  expect_report("--invitations", input, stdout)
+}

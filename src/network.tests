@@ -247,6 +247,41 @@ test "a lazy partner can't escape a duty by reconnecting once the copy has left"
   expect history.snapshots[0].neighbors[Peer(1)].reputation.score() == -2
 }
 
+// The heartbeats of ann come on the second, and those of bob half a second later.
+const pair = """
+  nodes ann,bob
+  topic news all
+  link ann bob 20ms
+  """
+
+test "a publisher's dropping out costs its partner only the messages from that time" {
+  history = played("""
+    {pair}
+    at 2s publish ann news every 1s
+    at 2010ms disconnect ann
+    at 2900ms reconnect ann
+    """)
+  expect history.publications.size == 59
+  for one in history.publications {
+    expect delays(one) == if one.at < 4s { [none] } else { [20ms] }
+  }
+}
+
+test "a node that disconnects forgives the duties that aren't overdue, and nobody else does" {
+  // The lazy bob's answer is due at 2.6s.
+  (steps, score) = each(
+    ("at 2.6s disconnect ann", 0),
+    ("at 2.600001s disconnect ann", -2),
+    ("at 2.2s disconnect bob", -2),
+    ("at 2.2s disconnect ann,bob", 0),
+    ("at 2.2s disconnect bob,ann", 0),
+    ("at 2.2s disconnect bob\nat 2.6s disconnect ann", 0),
+    ("at 2.2s disconnect bob\nat 2.600001s disconnect ann", -2),
+  )
+  history = played("{pair}\nat 2s lazy bob\nat 2.1s publish ann news\n{steps}\nat 3.1s show ann")
+  expect history.snapshots[0].neighbors[Peer(1)].reputation.score().units == score * 100
+}
+
 test "a slow node's delay doesn't add up, and it's still slow after reconnecting" {
   history = chain_with("""
     at 1s slow a 100ms
