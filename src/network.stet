@@ -3,6 +3,7 @@ import random
 import ./history { Decision, Entry, History, Listener, Publication, Role, Snapshot }
 import ./ids { MessageId, Peer, Topic }
 import ./links { Link }
+import ./mesh { is_owed_only_overdue }
 import ./neighbor { Connection, keeps_waits }
 import ./node { Dismissal, Message, Node, has_left }
 import ./script { Behavior, Script, Step }
@@ -134,6 +135,11 @@ fn Network.advance(edit self) -> Bool {
 fn Network.take_step(edit self, index: Int, step: Step) {
   // Reconnecting erases no penalty, escapes no duty and shortens no wait, at either end of a link.
   claim if step.action is :disconnect | :reconnect { remembers_all(old @hosts, @hosts, @now) }
+
+  // A node that disconnects is left with no duty that a partner could still have done in time.
+  claim if step.action is :disconnect {
+    every peer in step.nodes { is_owed_only_overdue(@hosts[Int(peer)].node.neighbors, @now) }
+  }
 
   for peer in step.nodes {
     match step.action {

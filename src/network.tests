@@ -536,10 +536,7 @@ test "whatever peers do, each delivery earns one credit, and those who do their 
 
     for peer, record in host.node.neighbors {
       if plot.any(step => Peer(step.1) == peer) { continue }
-      expect record.reputation.invalid == 0
-
-      // A node that disconnects loses the answers that were on their way to it.
-      if host.disconnections == 0 { expect record.reputation.missed == 0 }
+      expect record.reputation.invalid == 0 and record.reputation.missed == 0
     }
   }
 }
@@ -583,17 +580,14 @@ test "under any settings, a peer is only blamed for what the script had it do" (
   var network = Network(script.parse("{setup_script(setup, plot)}\nset fade 0%"), seed)
   while network.advance() {}
 
-  for number, host in network.hosts {
+  for host in network.hosts {
     for peer, record in host.node.neighbors {
       deeds = plot.filter(step => Peer(step.1) == peer).map(step => step.2)
       if not deeds.any(deed => deed is :faulty | :half_faulty) {
         expect record.reputation.invalid == 0
       }
 
-      was_cut_off = plot.any(step => step.1 == number and step.2 is :flap | :leave)
-      if not was_cut_off and deeds.all(deed => deed == :honest) {
-        expect record.reputation.missed == 0
-      }
+      if deeds.all(deed => deed == :honest) { expect record.reputation.missed == 0 }
     }
   }
 }
