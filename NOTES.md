@@ -11,10 +11,6 @@
   has no dismissal and no wait. At the defaults a penalty usually outlasts the wait anyway. With `wait 50s`
   and `fade 50%`, one that sent rubbish at 2.1s was back at 14s by leaving at 2.5s, and at 53s by staying.
   A wait after every disconnection would close this, and would keep honest nodes out too.
-- **Should a duty be forgiven if its copy or answer may have been lost with the link?** Here it isn't, so
-  that a lazy peer can't escape by reconnecting. But an honest publisher that drops out for a second, with
-  a copy on its way, blames its partners and refuses them for about a minute. The node that dropped out
-  could forgive what it's owed, which would give a lazy peer no escape of its own making.
 - **Should `honest` end a slow node's delay at once, and should deliveries after the run count?** Here a
   node that was `slow 1h` stays an hour behind, and its messages count as delivered in a run of a minute.
 - **Which partners did a node "choose itself"?** Here they're the neighbors that it dialed, and not
@@ -33,8 +29,10 @@
 4. Only one neighbor earns first-delivery credit for a message.
 5. Rubbish is never delivered or passed on, and doesn't keep the real message out.
 6. A node that trims its mesh keeps some partners that it chose itself.
-7. Every dismissal is shown with its true reason, and a peer that does its share isn't blamed, so
-   long as its link stays up and the round trip fits in the deadline.
+7. Every dismissal is shown with its true reason.
+8. A peer that does its share and never disconnects is never penalized, whoever else disconnects, so
+   long as the round trip fits in the deadline.
+9. By disconnecting, a partner escapes no duty for a copy that has left.
 
 ## Other rules
 - Messages travel only along meshes, and one that's missed isn't fetched later.
@@ -51,8 +49,8 @@
   drops them too, but leaves the delay.
 - Two nodes have at most one link, which is the first that the script gives them.
 - Disconnecting ends partnerships, with no dismissal and no wait, and loses the packets on those links.
-  Duties for copies that have left still stand, so either side may be charged for a copy or an answer
-  that was lost on the way. Nothing is owed for a copy that was due to leave at that moment or later.
+  The node that disconnects may be charged for a copy or an answer that was lost on the way. Nothing is
+  owed for a copy that was due to leave at that moment or later.
 - Refusing an invitation during a wait starts the wait again, so it may end later than a dismissal's line says.
 - Any score below zero is negative, even -0.01. Fading rounds down, so unless `fade` is 0% every penalty
   ends. At the defaults, one invalid message keeps a neighbor out for about 100 seconds, and one missed

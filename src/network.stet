@@ -133,15 +133,23 @@ fn Network.advance(edit self) -> Bool {
 }
 
 fn Network.take_step(edit self, index: Int, step: Step) {
-  // Reconnecting erases no penalty, escapes no duty and shortens no wait, at either end of a link.
-  claim if step.action is :disconnect | :reconnect { remembers_all(old @hosts, @hosts, @now) }
+  // Neither step erases a penalty or shortens a wait, at either end of a link, and no node escapes
+  // a duty by its own leaving.
+  claim if step.action is :disconnect { remembers_all(old @hosts, @hosts, @now, step.nodes) }
+  claim if step.action is :reconnect { remembers_all(old @hosts, @hosts, @now, []) }
 
   // A node that disconnects is left with no duty that a partner could still have done in time.
   claim if step.action is :disconnect {
-    every peer in step.nodes { is_owed_only_overdue(@hosts[Int(peer)].node.neighbors, @now) }
+    every peer in step.nodes { has_forgiven(@hosts, peer, @now) }
   }
 
-  for peer in step.nodes {
+  for at, peer in step.nodes {
+    invariant if step.action is :reconnect { remembers_all(old @hosts, @hosts, @now, []) }
+    invariant if step.action is :disconnect { remembers_all(old @hosts, @hosts, @now, step.nodes) }
+    invariant if step.action is :disconnect {
+      every i in 0..at { has_forgiven(@hosts, step.nodes[i], @now) }
+    }
+
     match step.action {
       :publish(topic, _) => @publish(peer, topic)
       :behave(behavior) => @host(peer).behavior = behavior
@@ -156,9 +164,10 @@ fn Network.take_step(edit self, index: Int, step: Step) {
   }
 }
 
-// Each node has the same scores and waits for the neighbors that it knew. It has no new duties for
-// them, and all of those for copies that have left.
-spec fn remembers_all(earlier: [Host], later: [Host], now: Duration) -> Bool {
+// Each node has the same scores and waits for the neighbors that it knew, and no new duties for
+// them. It has all of those that are overdue, and unless it's among the leavers, all of those for
+// copies that have left.
+spec fn remembers_all(earlier: [Host], later: [Host], now: Duration, leavers: [Peer]) -> Bool {
   later.size == earlier.size and every number, host in earlier {
     later[number].node.tuning == host.node.tuning and every peer, before in host.node.neighbors {
       later[number].node.neighbors.get(peer) is some(after)
@@ -166,46 +175,59 @@ spec fn remembers_all(earlier: [Host], later: [Host], now: Duration) -> Bool {
         and keeps_waits(before, after)
         and every id, deadline in after.duties { before.duties.get(id) == deadline }
         and every id, deadline in before.duties {
-          if has_left(deadline, now, host.node.tuning) { after.duties.get(id) == deadline }
+          if has_left(deadline, now, host.node.tuning)
+              and (deadline < now or not leavers.has(Peer(number))) {
+            after.duties.get(id) == deadline
+          }
         }
     }
   }
 }
 
+spec fn has_forgiven(hosts: [Host], peer: Peer, now: Duration) -> Bool {
+  0 <= Int(peer) < hosts.size and is_owed_only_overdue(hosts[Int(peer)].node.neighbors, now)
+}
+
 proof fn still_remembers(start: [Host], middle: [Host], end: [Host], now: Duration) {
-  require remembers_all(start, middle, now), remembers_all(middle, end, now)
-  claim remembers_all(start, end, now)
+  require remembers_all(start, middle, now, []), remembers_all(middle, end, now, [])
+  claim remembers_all(start, end, now, [])
 }
 
 fn Network.disconnect(edit self, peer: Peer) {
-  claim remembers_all(old @hosts, @hosts, @now)
+  claim remembers_all(old @hosts, @hosts, @now, [peer])
+  claim has_forgiven(@hosts, peer, @now)
+  claim every other: Peer {
+    if has_forgiven(old @hosts, other, @now) { has_forgiven(@hosts, other, @now) }
+  }
 
   edit host = @host(peer)
   host.is_online = false
   host.disconnections += 1
   host.last_departure = @now  // What it was holding is lost.
   for other in host.links.keys() {
-    invariant remembers_all(old @hosts, @hosts, @now)
+    invariant remembers_all(old @hosts, @hosts, @now, [])
 
     spec before = @hosts
     @cut_link(peer, other)
     proof still_remembers(old @hosts, before, @hosts, @now)
   }
+
+  @host(peer).node.forgive_duties(@now)
 }
 
 fn Network.cut_link(edit self, peer: Peer, other: Peer) {
-  claim remembers_all(old @hosts, @hosts, @now)
+  claim remembers_all(old @hosts, @hosts, @now, [])
 
   @host(peer).node.disconnect(other, @now)
   @host(other).node.disconnect(peer, @now)
 }
 
 fn Network.reconnect(edit self, peer: Peer) {
-  claim remembers_all(old @hosts, @hosts, @now)
+  claim remembers_all(old @hosts, @hosts, @now, [])
 
   @host(peer).is_online = true
   for other in @host(peer).links.keys() {
-    invariant remembers_all(old @hosts, @hosts, @now)
+    invariant remembers_all(old @hosts, @hosts, @now, [])
 
     if @host(other).is_online {
       @introduce(peer, other)

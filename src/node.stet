@@ -9,8 +9,8 @@ import ./mending {
 }
 import ./mesh {
   Neighbors, changes_only_place, changes_only_record, has_no_negative_partner, is_available,
-  is_in_mesh, is_left_out, is_mended, is_true_reason, is_truthful, lists_joiners, lists_leavers,
-  own_count, partner_count, was_overcrowded,
+  is_in_mesh, is_left_out, is_mended, is_owed_only_overdue, is_true_reason, is_truthful,
+  lists_joiners, lists_leavers, own_count, partner_count, was_overcrowded,
 }
 import ./neighbor {
   Connection, Neighbor, Refusal, admits_fairly, ages_once, answers_duty, has_waited,
@@ -47,7 +47,14 @@ pub type Node {
   }
 
   // Nothing else touches a score or a duty, and each of these says just what it does to them.
-  claim every method except [heartbeat, receive_message, receive_receipt, record_sent, disconnect] {
+  claim every method except [
+    heartbeat,
+    receive_message,
+    receive_receipt,
+    record_sent,
+    disconnect,
+    forgive_duties,
+  ] {
     every peer, before in old @neighbors {
       @neighbors.get(peer) is some(after) and keeps_account(before, after)
     }
@@ -184,6 +191,21 @@ pub fn Node.disconnect(edit self, peer: Peer, now: Duration) {
 // Whether the copy behind a duty left before now. record_sent counts a deadline from its leaving.
 pub spec fn has_left(deadline: Duration, now: Duration, tuning: Tuning) -> Bool {
   deadline < now + tuning.deadline
+}
+
+// The node has dropped out, and has itself lost any answer that could still have come in time.
+pub fn Node.forgive_duties(edit self, now: Duration) {
+  // Just the overdue duties are left, for the next heartbeat to charge.
+  claim is_owed_only_overdue(@neighbors, now)
+  claim every peer, before in old @neighbors {
+    @neighbors[peer].reputation == before.reputation and every id: MessageId {
+      deadline = before.duties.get(id)
+      @neighbors[peer].duties.get(id)
+        == if deadline is some(due) and due < now { deadline } else { none }
+    }
+  }
+
+  for _, edit neighbor in @neighbors { neighbor.withdraw_duties(now) }
 }
 
 pub fn Node.partners(self, topic: Topic) -> List<Candidate> {

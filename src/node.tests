@@ -227,6 +227,11 @@ fn Known.part(edit self, topic: Int, now: Duration) {
   @waits[topic] = now + 2s
 }
 
+fn Known.go_down(edit self) {
+  @is_up = false
+  @meshes = [false; 2]
+}
+
 fn Known.answer(edit self, id: Int, now: Duration) {
   @owed.retain(((owed, deadline)) => owed != id or now > deadline)
 }
@@ -238,6 +243,7 @@ type Move =
   | pause
   | beat
   | toggle_link(Who, Bool)
+  | drop_out
   | invite(Who, Which)
   | reject(Who, Which)
   | message(Who, Who, Bool)
@@ -324,10 +330,18 @@ test "a node agrees with a plain model" (moves: List<Move>, seed: u8) {
         upkeep = node.heartbeat(now)
         for topic in 0..2 { follow_upkeep(edit model, upkeep, topic, now) }
       }
+      :drop_out => {
+        for number, edit known in model {
+          node.disconnect(Peer(number), now)
+          known.go_down()
+          known.owed.retain(duty => duty.1 < now)
+        }
+
+        node.forgive_duties(now)
+      }
       :toggle_link(who, is_dialed) => if model[who].is_up {
         node.disconnect(Peer(who), now)
-        model[who].is_up = false
-        model[who].meshes = [false; 2]
+        model[who].go_down()
       } else {
         node.connect(Peer(who), subscriber(is_dialed))
         model[who].is_up = true
