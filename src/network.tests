@@ -429,6 +429,45 @@ test "a dismissed node gains nothing by reconnecting" {
   expect invited_again.map(entry => entry.at) == [13s]
 }
 
+test "whichever end leaves, a bad partner is dismissed once, just as if it had stayed" {
+  (behavior, publisher) = each(("faulty", "bob"), ("lazy", "ann"))
+  scene = "{pair}\nat 2s {behavior} bob\nat 2s publish {publisher} news"
+  leaver = each("ann", "bob", "ann,bob")
+  comeback = each("", "at 2.7s reconnect all", "at 3.1s reconnect all")
+  stayed = played("{scene}\nrun 9s").journal.filter(entry => entry.decision is :dismissed(_))
+  left = played("{scene}\nat 2.6s disconnect {leaver}\n{comeback}\nrun 9s").journal
+  expect stayed.size == 1
+  expect left.filter(entry => entry.decision is :dismissed(_)) == stayed
+}
+
+test "a former partner is told of its dismissal only if the link is up at that heartbeat" {
+  // A step comes before ann's heartbeat at 3s.
+  (back_at, wait) = each<(Duration, Duration?)>((3s, 13.02s), (3s + 1us, none), (3.3s, none))
+  history = played("""
+    {pair}
+    at 2s faulty bob
+    at 2.1s publish bob news
+    at 2.2s disconnect {each("ann", "bob")}
+    at {back_at} reconnect all
+    at 3.4s show bob
+    """)
+  expect dismissals(history) == [(3s, 0, 1, node.Reason.invalid_messages)]
+  expect history.snapshots[0].neighbors[Peer(0)].waits_until.get(Topic(0)) == wait
+}
+
+test "a former partner that's refused before the heartbeat is still dismissed" {
+  history = played("""
+    {pair}
+    at 2s faulty bob
+    at 2.1s publish bob news
+    at 2.2s disconnect bob
+    at 2.3s reconnect bob
+    run 9s
+    """)
+  expect history.journal.any(entry => entry.at == 2.52s and entry.decision is :refused(_, _, _))
+  expect dismissals(history) == [(3s, 0, 1, node.Reason.invalid_messages)]
+}
+
 fn flapping(name: Str) -> Text {
   List
     .filled_by(140, n => "at {n + 4}.2s disconnect {name}\nat {n + 4}.7s reconnect {name}")

@@ -137,6 +137,34 @@ test "a copy or a receipt does a duty, but silence, lateness and rubbish don't" 
   expect List.filled_by(5, peer => node.score(peer)) == [0, 0, -2, -2, -21]
 }
 
+test "a former partner is judged until the first heartbeat that's a deadline after it left" {
+  (beat_at, dismissed) = each((1.5s - 1us, 1), (1.5s, 0))
+  var node = node_with(1)
+  node.accept_all([0])
+  node.disconnect(Peer(0), 1s)
+  node.disconnect(Peer(0), 1.2s)  // The other end goes too, when the link is down already.
+  expect node.heartbeat(beat_at) == Upkeep {}
+
+  node.connect(Peer(0), subscriber(false))
+  _ = node.receive_message(Peer(0), rubbish(7), 2s)
+  expect node.heartbeat(3s).dismissals.size == dismissed
+  expect node.heartbeat(4s) == Upkeep {}
+}
+
+test "a former partner holds no place, and is judged no longer once it has rejoined" {
+  var node = node_with(7)
+  node.accept_all([0, 1, 2, 3, 4, 5])
+  node.disconnect(Peer(0), 0s)
+  node.disconnect(Peer(1), 0s)
+  node.connect(Peer(0), subscriber(false))
+  node.accept_all([6, 0])
+
+  node.receive_rejection(Peer(0), news, 0s)
+  _ = node.receive_message(Peer(0), rubbish(7), 0s)
+  expect node.heartbeat(0.1s) == Upkeep {}
+  expect node.neighbors[Peer(1)].waits_until.is_empty()
+}
+
 test "trimming keeps the most useful partners beside the dialed ones" (seed: Int) {
   var node = node_with(8, dialed: 2, seed: seed)
   node.accept_all([2, 3, 4, 5, 6, 7])
