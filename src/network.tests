@@ -440,6 +440,41 @@ test "whichever end leaves, a bad partner is dismissed once, just as if it had s
   expect left.filter(entry => entry.decision is :dismissed(_)) == stayed
 }
 
+type Tenths = Int where 0 <= it <= 30
+
+// The times are in tenths of a second, so that they often tie.
+data Getaway {
+  is_faulty: Bool,
+  deed: Tenths,
+  lingering: Tenths,
+  absence: Tenths,
+  flaps_again: Bool,
+  heartbeat: Tenths,
+  deadline: Tenths,
+}
+
+test "whenever a partner leaves and comes back, it gets the dismissal that it had earned" (
+  plan: Getaway,
+) {
+  deed_at = 4s + 100ms * plan.deed
+  leaves_at = deed_at + 100ms * (plan.lingering + 1)
+  back_at = leaves_at + 100ms * plan.absence
+  scene = """
+    {pair}
+    set heartbeat {100ms * (plan.heartbeat + 1)}
+    set deadline {100ms * (plan.deadline + 1)}
+    at 4s {if plan.is_faulty { "faulty" } else { "lazy" }} bob
+    at {deed_at} publish {if plan.is_faulty { "bob" } else { "ann" }} news
+    run 20s
+    """
+  var getaway = "at {leaves_at} disconnect bob\nat {back_at} reconnect bob"
+  if plan.flaps_again { getaway.add("\nat {back_at + 100ms} disconnect bob") }
+
+  stayed = played(scene).journal.filter(entry => entry.decision is :dismissed(_))
+  left = played("{scene}\n{getaway}").journal.filter(entry => entry.decision is :dismissed(_))
+  expect stayed.size == 1 and left == stayed
+}
+
 test "a former partner is told of its dismissal only if the link is up at that heartbeat" {
   // A step comes before ann's heartbeat at 3s.
   (back_at, wait) = each<(Duration, Duration?)>((3s, 13.02s), (3s + 1us, none), (3.3s, none))

@@ -241,6 +241,7 @@ data Known {
   invalid: Int = 0,
   meshes: [Bool; 2] = [false; 2],
   waits: [Duration; 2] = [0s; 2],
+  fell_at: [Duration?; 2] = [none; 2],  // when the link went down, while it's judged for the mesh
   owed: List<(Int, Duration)> = [],
 }
 
@@ -255,7 +256,16 @@ fn Known.part(edit self, topic: Int, now: Duration) {
   @waits[topic] = now + 2s
 }
 
-fn Known.go_down(edit self) {
+fn Known.join(edit self, topic: Int) {
+  @meshes[topic] = true
+  @fell_at[topic] = none
+}
+
+fn Known.go_down(edit self, now: Duration) {
+  for topic in 0..2 {
+    if @meshes[topic] { @fell_at[topic] = now }
+  }
+
   @is_up = false
   @meshes = [false; 2]
 }
@@ -294,13 +304,15 @@ fn follow_upkeep(edit model: List<Known>, upkeep: Upkeep, topic: Int, now: Durat
   dismissals = upkeep.dismissals.filter(one => one.topic == Topic(topic))
   for number, edit known in model {
     blamed = dismissals.filter(one => one.peer == Peer(number) and one.reason != :surplus)
-    if known.meshes[topic] and known.score() < 0 {
+    if (known.meshes[topic] or known.fell_at[topic] is not none) and known.score() < 0 {
       reason: Reason = if known.missed > known.invalid { :missed_duties } else { :invalid_messages }
       expect blamed.map(one => (one.reason, one.reputation.score().units, one.waits_until))
         == [(reason, known.score(), now + 2s)]
       known.part(topic, now)
+      known.fell_at[topic] = none
     } else {
       expect blamed.is_empty()
+      if known.fell_at[topic] is some(at) and now - at >= 500ms { known.fell_at[topic] = none }
     }
   }
 
@@ -314,7 +326,7 @@ fn follow_upkeep(edit model: List<Known>, upkeep: Upkeep, topic: Int, now: Durat
     edit known = model[Int(invitation.peer)]
     expect known.may_join(topic, now) and not known.meshes[topic]
     expect invitation.score.units == known.score()
-    known.meshes[topic] = true
+    known.join(topic)
   }
 
   left_out = model.filter(known => not known.meshes[topic] and known.may_join(topic, now))
@@ -361,7 +373,7 @@ test "a node agrees with a plain model" (moves: List<Move>, seed: u8) {
       :drop_out => {
         for number, edit known in model {
           node.disconnect(Peer(number), now)
-          known.go_down()
+          known.go_down(now)
           known.owed.retain(duty => duty.1 < now)
         }
 
@@ -369,7 +381,7 @@ test "a node agrees with a plain model" (moves: List<Move>, seed: u8) {
       }
       :toggle_link(who, is_dialed) => if model[who].is_up {
         node.disconnect(Peer(who), now)
-        model[who].go_down()
+        model[who].go_down(now)
       } else {
         node.connect(Peer(who), subscriber(is_dialed))
         model[who].is_up = true
@@ -379,7 +391,7 @@ test "a node agrees with a plain model" (moves: List<Move>, seed: u8) {
         has_room = model.count(known => known.meshes[topic]) < 3 or model[who].is_dialed
         is_welcome = model[who].meshes[topic] or (model[who].may_join(topic, now) and has_room)
         expect (node.receive_invitation(Peer(who), Topic(topic), now) is :refused(_)) != is_welcome
-        if is_welcome { model[who].meshes[topic] = true } else { model[who].part(topic, now) }
+        if is_welcome { model[who].join(topic) } else { model[who].part(topic, now) }
       }
       :reject(who, topic) => {
         node.receive_rejection(Peer(who), Topic(topic), now)
