@@ -7,10 +7,11 @@
   minutes, though each had an honest neighbor. A node can't tell this from a quiet topic, so a cure would
   be to swap a silent partner now and then, which would dismiss honest ones too. Nor does anything help a
   node whose neighbors' meshes are all full: of ten honest nodes that dial one hub, four get nothing.
-- **Should a bad partner that leaves before it's dismissed have to wait?** Here it keeps its penalty, but
-  has no dismissal and no wait. At the defaults a penalty usually outlasts the wait anyway. With `wait 50s`
-  and `fade 50%`, one that sent rubbish at 2.1s was back at 14s by leaving at 2.5s, and at 53s by staying.
-  A wait after every disconnection would close this, and would keep honest nodes out too.
+- **Has a former partner rejoined if it's invited and then refuses?** Here it has, since an invited
+  neighbor is a partner at once, so its judging ends. A duty that comes due later is still charged, but
+  brings no dismissal, and the wait is the one from the refusal. With `deadline 3s`, a lazy node that
+  reconnected and filled its mesh with another waited until 13.04s, against 16s for staying. Judging it
+  until it confirms the invitation would close this.
 - **Should `honest` end a slow node's delay at once, and should deliveries after the run count?** Here a
   node that was `slow 1h` stays an hour behind, and its messages count as delivered in a run of a minute.
 - **Which partners did a node "choose itself"?** Here they're the neighbors that it dialed, and not
@@ -32,7 +33,8 @@
 7. Every dismissal is shown with its true reason.
 8. A peer that does its share and never disconnects is never penalized, whoever else disconnects, so
    long as the round trip fits in the deadline.
-9. By disconnecting, a partner escapes no duty for a copy that has left.
+9. By disconnecting, a partner escapes no duty for a copy that has left, and no dismissal or wait that
+   its conduct until then had earned.
 
 ## Other rules
 - Messages travel only along meshes, and one that's missed isn't fetched later.
@@ -48,9 +50,11 @@
   it's honest. Disconnecting it drops those packets, and ends that delay. Disconnecting their receiver
   drops them too, but leaves the delay.
 - Two nodes have at most one link, which is the first that the script gives them.
-- Disconnecting ends partnerships, with no dismissal and no wait, and loses the packets on those links.
-  The node that disconnects may be charged for a copy or an answer that was lost on the way. Nothing is
-  owed for a copy that was due to leave at that moment or later.
+- Disconnecting ends partnerships, and loses the packets on those links. The node that disconnects may be
+  charged, and dismissed, for a copy or an answer that was lost on the way. Nothing is owed for a copy that
+  was due to leave at that moment or later.
+- A refusal or a rejection doesn't end the judging of a former partner, and it doesn't last longer if the
+  other end disconnects too. Its dismissal is listed just where a partner's would be.
 - Refusing an invitation during a wait starts the wait again, so it may end later than a dismissal's line says.
 - Any score below zero is negative, even -0.01. Fading rounds down, so unless `fade` is 0% every penalty
   ends. At the defaults, one invalid message keeps a neighbor out for about 100 seconds, and one missed

@@ -48,6 +48,14 @@ pub fn Node.heartbeat(edit self, now: Duration) -> Upkeep {
     }
   }
 
+  // A former partner with a negative score is dismissed too, so leaving gains it nothing.
+  claim every topic in @topics { has_no_verdict_due(@neighbors, topic, now) }
+  claim every topic in @topics {
+    lets_none_off(result.dismissals, old @neighbors, @neighbors, topic, now)
+  }
+
+  claim every one in result.dismissals { was_judged(one, old @neighbors) }
+
   for _, edit neighbor in @neighbors { neighbor.age(now, @tuning) }
 
   spec aged = @neighbors
@@ -56,6 +64,7 @@ pub fn Node.heartbeat(edit self, now: Duration) -> Upkeep {
       and identical(after.waits_until, before.waits_until)
       and identical(after.partner_since, before.partner_since)
       and identical(after.connection, before.connection)
+      and ages_judging(before, after, now)
   }
 
   var upkeep = Upkeep {}
@@ -91,6 +100,14 @@ pub fn Node.heartbeat(edit self, now: Duration) -> Upkeep {
       @topics.has(other) or keeps_mesh(old @neighbors, @neighbors, other)
     }
 
+    invariant every i in at..topics.size { keeps_judging(aged, @neighbors, topics[i]) }
+    invariant every i in 0..at { has_no_verdict_due(@neighbors, topics[i], now) }
+    invariant every i in 0..at {
+      lets_none_off(upkeep.dismissals, aged, @neighbors, topics[i], now)
+    }
+
+    invariant every one in upkeep.dismissals { was_judged(one, old @neighbors) }
+
     spec before = @neighbors
     changes = @mend(topic, now)
     proof mending.mended_from(old @neighbors, before, @neighbors, topic, now, @tuning)
@@ -124,6 +141,10 @@ fn Node.mend(edit self, topic: Topic, now: Duration) -> Upkeep {
     }
   }
 
+  claim every _, one in @neighbors { not (one.is_judged(topic) and one.reputation.is_negative()) }
+  claim lets_none_off(result.dismissals, old @neighbors, @neighbors, topic, now)
+  claim every one in result.dismissals { was_judged(one, old @neighbors) }
+
   culprits = @dismiss_negative(topic, now)
   spec culled = @neighbors
   invitations = @fill(topic, now)
@@ -132,6 +153,20 @@ fn Node.mend(edit self, topic: Topic, now: Duration) -> Upkeep {
   spares = @trim(topic, now)
   prove changes_only_meshes(old @neighbors, @neighbors)
   proof mending.mended_in_steps(old @neighbors, culled, filled, @neighbors, topic, now, @tuning)
+  prove culprits.count(one => one.topic == topic and one.reason == :surplus) == 0
+  prove spares.count(one => one.topic == topic and one.reason == :surplus) == spares.size
+  prove (culprits + spares).count(one => one.topic == topic and one.reason == :surplus)
+    == spares.size
+  proof mending.judged_in_steps(
+    old @neighbors,
+    culled,
+    filled,
+    @neighbors,
+    culprits,
+    spares,
+    topic,
+    now,
+  )
   Upkeep { invitations, dismissals: culprits + spares }
 }
 
@@ -144,28 +179,46 @@ fn Node.dismiss_negative(edit self, topic: Topic, now: Duration) -> List<Dismiss
     one.topic == topic and one.reason != :surplus and is_truthful(one, @neighbors, now, @tuning)
   }
 
+  claim lets_none_off(result, old @neighbors, @neighbors, topic, now)
+  claim every one in result { was_judged(one, old @neighbors) }
+
   var dismissals = List<Dismissal>()
-  partners = @partners(topic)
-  for at, partner in partners {
+  judged = @judged(topic)
+  for at, suspect in judged {
     invariant changes_only_meshes(old @neighbors, @neighbors)
     invariant every peer, before in old @neighbors {
-      (before.is_partner(topic) and before.reputation.is_negative())
+      (before.is_judged(topic) and before.reputation.is_negative())
         or identical(@neighbors[peer], before)
     }
 
     invariant every i in 0..at {
-      not (@neighbors[partners[i].peer].is_partner(topic)
-        and @neighbors[partners[i].peer].reputation.is_negative())
+      not (@neighbors[judged[i]].is_judged(topic)
+        and @neighbors[judged[i]].reputation.is_negative())
     }
 
-    invariant every i in at..partners.size { @neighbors[partners[i].peer].is_partner(topic) }
+    invariant every i in at..judged.size { @neighbors[judged[i]].is_judged(topic) }
 
-    if misconduct(@neighbors[partner.peer].reputation) is some(reason) {
-      dismissals.push(@dismiss(partner.peer, topic, reason, now))
+    if misconduct(@neighbors[suspect].reputation) is some(reason) {
+      dismissals.push(@dismiss(suspect, topic, reason, now))
     }
   }
 
   dismissals
+}
+
+// Returns the partners, and the former partners that are still judged.
+fn Node.judged(self, topic: Topic) -> List<Peer> {
+  claim every peer in result {
+    @neighbors.get(peer) is some(known) and known.is_judged(topic)
+  }
+
+  claim every peer, known in @neighbors {
+    if known.is_judged(topic) { result.has(peer) }
+  }
+
+  claim result.all_distinct(peer => peer)
+
+  @neighbors.filter_map((peer, neighbor) => if neighbor.is_judged(topic) { peer } else { none })
 }
 
 // Names the larger penalty behind a negative score.
@@ -346,7 +399,7 @@ fn Node.trim(edit self, topic: Topic, now: Duration) -> List<Dismissal> {
 
 fn Node.dismiss(edit self, peer: Peer, topic: Topic, reason: Reason, now: Duration) -> Dismissal {
   proved require @neighbors.get(peer) is some(known)
-    and known.is_partner(topic)
+    and known.is_judged(topic)
     and is_true_reason(reason, known.reputation)
   claim changes_only_meshes(old @neighbors, @neighbors)
   claim keeps_other_meshes(old @neighbors, @neighbors, topic)
@@ -361,6 +414,23 @@ fn Node.dismiss(edit self, peer: Peer, topic: Topic, reason: Reason, now: Durati
       - Int((old @neighbors)[peer].is_partner(topic) and (old @neighbors)[peer].is_dialed())
 
   @keep_out(peer, topic, now)
+  spec kept_out = @neighbors
+  prove changes_only_record(old @neighbors, kept_out, peer)
+  prove changes_only_meshes(old @neighbors, kept_out)
+  prove keeps_other_meshes(old @neighbors, kept_out, topic)
+  prove not kept_out[peer].is_partner(topic)
+  prove partner_count(kept_out, topic)
+    == partner_count(old @neighbors, topic) - Int((old @neighbors)[peer].is_partner(topic))
+  prove own_count(kept_out, topic)
+    == own_count(old @neighbors, topic)
+      - Int((old @neighbors)[peer].is_partner(topic) and (old @neighbors)[peer].is_dialed())
+
+  @neighbors[peer].stop_judging(topic)
+  prove changes_only_record(kept_out, @neighbors, peer)
+  prove changes_only_meshes(kept_out, @neighbors)
+  prove not @neighbors[peer].is_judged(topic)
+  prove every other: Topic { keeps_mesh(kept_out, @neighbors, other) }
+  prove every other: Topic { other == topic or keeps_judging(kept_out, @neighbors, other) }
   neighbor = @neighbors[peer]
   waits_until = neighbor.waits_until[topic]
   Dismissal { peer, topic, reason, reputation: neighbor.reputation, waits_until }

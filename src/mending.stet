@@ -3,12 +3,14 @@
 import ./ids { Topic }
 import ./mesh {
   Neighbors, adds_no_spare, is_available, is_left_out, is_mended, keeps_own, leaves_no_gap,
-  outranks, own_count, partner_count, prefers_best,
+  lets_none_off, lists_leavers, outranks, own_count, partner_count, prefers_best,
 }
 import ./neighbor { admits_fairly, keeps_account, keeps_waits }
+import ./node { Dismissal }
 import ./tuning { Tuning }
 
-// The same neighbors have the same records, apart from fair admissions, removals and longer waits.
+// The same neighbors have the same records, apart from fair admissions, removals, longer waits and
+// judging that has ended.
 pub spec fn changes_only_meshes(earlier: Neighbors, later: Neighbors) -> Bool {
   every peer, _ in later { earlier.has(peer) } and every peer, before in earlier {
     later.get(peer) is some(after)
@@ -17,6 +19,7 @@ pub spec fn changes_only_meshes(earlier: Neighbors, later: Neighbors) -> Bool {
       and after.first_deliveries == before.first_deliveries
       and keeps_waits(before, after)
       and admits_fairly(before, after)
+      and every topic, until in after.judged_until { before.judged_until.get(topic) == until }
   }
 }
 
@@ -32,16 +35,25 @@ pub spec fn keeps_mesh(earlier: Neighbors, later: Neighbors, topic: Topic) -> Bo
     }
 }
 
-pub spec fn keeps_other_meshes(earlier: Neighbors, later: Neighbors, topic: Topic) -> Bool {
-  every other: Topic { other == topic or keeps_mesh(earlier, later, other) }
+pub spec fn keeps_judging(earlier: Neighbors, later: Neighbors, topic: Topic) -> Bool {
+  every peer, before in earlier {
+    later.get(peer) is some(after)
+      and after.judged_until.get(topic) == before.judged_until.get(topic)
+  }
 }
 
-// The three steps of mending. First, the partners with negative scores go.
+pub spec fn keeps_other_meshes(earlier: Neighbors, later: Neighbors, topic: Topic) -> Bool {
+  every other: Topic {
+    other == topic or (keeps_mesh(earlier, later, other) and keeps_judging(earlier, later, other))
+  }
+}
+
+// The three steps of mending. First, the partners and former partners with negative scores go.
 pub spec fn is_culled(earlier: Neighbors, later: Neighbors, topic: Topic) -> Bool {
   every peer, before in earlier {
     later.get(peer) is some(after)
-      and if before.is_partner(topic) and before.reputation.is_negative() {
-        not after.is_partner(topic)
+      and if before.is_judged(topic) and before.reputation.is_negative() {
+        not after.is_judged(topic)
       } else {
         identical(after, before)
       }
@@ -155,6 +167,39 @@ pub proof fn mended_in_steps(
   prove prefers_best(start, end, topic, now, tuning)
   prove leaves_no_gap(start, end, topic, now, tuning)
   prove adds_no_spare(start, end, topic, tuning)
+}
+
+// Whoever is still judged after the first step has a good score, and stays judged unless it's
+// invited.
+pub proof fn judged_in_steps(
+  start: Neighbors,
+  culled: Neighbors,
+  filled: Neighbors,
+  end: Neighbors,
+  culprits: [Dismissal],
+  spares: [Dismissal],
+  topic: Topic,
+  now: Duration,
+) {
+  require changes_only_meshes(start, culled), is_culled(start, culled, topic)
+  require lets_none_off(culprits, start, culled, topic, now)
+  require changes_only_meshes(culled, filled), changes_only_meshes(filled, end)
+  require every peer, before in culled {
+    identical(filled[peer], before)
+      or (filled[peer].is_partner(topic) and not before.reputation.is_negative())
+  }
+
+  require every peer, before in filled { before.is_partner(topic) or identical(end[peer], before) }
+  require lists_leavers(spares, filled, end, topic)
+  claim every _, one in end { not (one.is_judged(topic) and one.reputation.is_negative()) }
+  claim lets_none_off(culprits + spares, start, end, topic, now)
+
+  prove every peer, after in end {
+    start.has(peer)
+      and culled.has(peer)
+      and filled.has(peer)
+      and after.reputation == culled[peer].reputation
+  }
 }
 
 // A mesh counts as mended from any start that had the same mesh, and stays mended while others

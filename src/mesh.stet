@@ -148,7 +148,8 @@ pub spec fn is_true_reason(reason: Reason, reputation: Reputation) -> Bool {
   }
 }
 
-// The neighbor is out for a full wait at least, and the dismissal gives its real record and reason.
+// The neighbor is out for a full wait at least, and is judged no longer. The dismissal gives its
+// real record and reason.
 pub spec fn is_truthful(
   dismissal: Dismissal,
   later: Neighbors,
@@ -156,7 +157,7 @@ pub spec fn is_truthful(
   tuning: Tuning,
 ) -> Bool {
   later.get(dismissal.peer) is some(after)
-    and not after.is_partner(dismissal.topic)
+    and not after.is_judged(dismissal.topic)
     and after.waits_until.get(dismissal.topic) == dismissal.waits_until
     and dismissal.waits_until >= now + tuning.wait
     and dismissal.reputation == after.reputation
@@ -175,6 +176,41 @@ pub spec fn lists_leavers(
       any one in dismissals { one.peer == peer and one.topic == topic }
     }
   }
+}
+
+// Nobody with a negative score is still judged for the topic, and no judging has outlived its time.
+pub spec fn has_no_verdict_due(neighbors: Neighbors, topic: Topic, now: Duration) -> Bool {
+  every _, one in neighbors {
+    if one.judged_until.get(topic) is some(until) {
+      now < until and not one.reputation.is_negative()
+    }
+  }
+}
+
+// A former partner is only let off once its time is up, and then only with a score that isn't
+// negative. Until then it's still judged, or it has rejoined, or it's among the dismissals.
+pub spec fn lets_none_off(
+  dismissals: [Dismissal],
+  earlier: Neighbors,
+  later: Neighbors,
+  topic: Topic,
+  now: Duration,
+) -> Bool {
+  every peer, before in earlier {
+    if before.judged_until.get(topic) is some(until)
+        and later.get(peer) is some(after)
+        and (now < until or after.reputation.is_negative()) {
+      after.judged_until.get(topic) == until
+        or after.is_partner(topic)
+        or any one in dismissals { one.peer == peer and one.topic == topic }
+    }
+  }
+}
+
+// Misconduct is only held against a partner, or a former one that was still judged.
+pub spec fn was_judged(dismissal: Dismissal, earlier: Neighbors) -> Bool {
+  dismissal.reason == :surplus
+    or (earlier.get(dismissal.peer) is some(before) and before.is_judged(dismissal.topic))
 }
 
 // Whoever has joined the topic's mesh is among the invitations.

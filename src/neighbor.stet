@@ -14,6 +14,7 @@ pub type Neighbor {
   pub readonly reputation: Reputation = Reputation {},
   pub readonly first_deliveries: Size = 0,  // Unlike the credit for them, this doesn't fade.
   pub readonly partner_since: Map<Topic, Duration> = Map(),
+  pub readonly judged_until: Map<Topic, Duration> = Map(),  // for meshes that it lost with its link
   pub readonly waits_until: Map<Topic, Duration> = Map(),
   pub readonly duties: Map<MessageId, Duration> = Map(),  // the deadline of each
 }
@@ -64,6 +65,15 @@ pub spec fn ages_once(before: Neighbor, after: Neighbor, now: Duration, tuning: 
     )
 }
 
+// A former partner is judged no longer if its time is up and its score isn't negative.
+pub spec fn ages_judging(before: Neighbor, after: Neighbor, now: Duration) -> Bool {
+  every topic: Topic {
+    until = before.judged_until.get(topic)
+    is_over = until is some(end) and end <= now and not after.reputation.is_negative()
+    after.judged_until.get(topic) == if is_over { none } else { until }
+  }
+}
+
 pub spec fn admits_fairly(before: Neighbor, after: Neighbor) -> Bool {
   every topic, since in after.partner_since {
     before.partner_since.get(topic) == since
@@ -91,6 +101,14 @@ pub fn Neighbor.new() -> Neighbor { Neighbor {} }
 
 pub fn Neighbor.is_partner(self, topic: Topic) -> Bool { @partner_since.has(topic) }
 
+// Whether a negative score would get it dismissed from the topic's mesh.
+pub fn Neighbor.is_judged(self, topic: Topic) -> Bool {
+  // The claims about former partners call this, so they would share any slip in it.
+  claim result == (@partner_since.has(topic) or @judged_until.has(topic))
+
+  @is_partner(topic) or @judged_until.has(topic)
+}
+
 pub fn Neighbor.is_dialed(self) -> Bool {
   // The claims about kept places call this, so they would share any slip in it.
   claim result == (@connection is some(connection) and connection.is_dialed)
@@ -100,9 +118,15 @@ pub fn Neighbor.is_dialed(self) -> Bool {
 
 pub fn Neighbor.connect(edit self, take connection: Connection) { @connection = connection }
 
-// Its duties still stand, or it could escape them by reconnecting before each deadline.
-pub fn Neighbor.disconnect(edit self) {
+// Its duties still stand, and it's still judged for its meshes, or it could escape by reconnecting.
+pub fn Neighbor.disconnect(edit self, judged_until: Duration) {
+  claim every topic: Topic {
+    @judged_until.get(topic)
+      == if (old @partner_since).has(topic) { judged_until } else { (old @judged_until).get(topic) }
+  }
+
   @connection = none
+  for topic, _ in @partner_since { @judged_until[topic] = judged_until }
   @partner_since.clear()
 }
 
@@ -125,7 +149,10 @@ pub fn Neighbor.admit(edit self, topic: Topic, now: Duration) {
   proved require is_in_good_standing(self, topic, now)
 
   @partner_since[topic] = now
+  @stop_judging(topic)
 }
+
+pub fn Neighbor.stop_judging(edit self, topic: Topic) { @judged_until.swap_remove(topic) }
 
 // Takes it out of the topic's mesh, if it's there, and keeps it out until the given time at least.
 pub fn Neighbor.keep_out(edit self, topic: Topic, until: Duration) {
@@ -158,8 +185,12 @@ pub fn Neighbor.answer_duty(edit self, id: MessageId, now: Duration) {
 // Lets one heartbeat pass: old behavior fades, and then overdue duties count as missed.
 pub fn Neighbor.age(edit self, now: Duration, tuning: Tuning) {
   claim ages_once(old self, self, now, tuning)
+  claim ages_judging(old self, self, now)
 
   @reputation.fade(tuning.fade)
   @reputation.penalize_missed(@duties.count((_, deadline) => deadline < now), tuning)
   @duties.retain((_, deadline) => deadline >= now)
+
+  // With a negative score, a former partner is judged until this heartbeat has dismissed it.
+  if not @reputation.is_negative() { @judged_until.retain((_, until) => now < until) }
 }

@@ -276,7 +276,9 @@ fn Network.beat(edit self, peer: Peer) {
     invariant every one in upkeep.dismissals[..at] { is_noted(@history.journal, @now, peer, one) }
 
     @note(peer, :dismissed(dismissal))
-    @send(peer, dismissal.peer, :rejection(dismissal.topic))
+    if @host(peer).is_online and @host(dismissal.peer).is_online {
+      @send(peer, dismissal.peer, :rejection(dismissal.topic))
+    }
   }
 
   @schedule_again(:heartbeat(peer), @script.tuning.heartbeat, @script.length)

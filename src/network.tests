@@ -512,7 +512,7 @@ fn flapping(name: Str) -> Text {
 test "a penalty fades at the same pace through a long absence, or through many reconnections" {
   absence = each(
     "",
-    "at 2.5s disconnect b",  // It's gone before it can be dismissed, so it has no wait.
+    "at 2.5s disconnect b",  // It's gone before it's dismissed.
     "at 3.5s disconnect b",
     "at 3.5s disconnect a",
     "at 3.5s disconnect b\nat 149.5s reconnect b",

@@ -5,15 +5,17 @@ part heartbeat
 import random
 import ./ids { MessageId, Peer, Topic }
 import ./mending {
-  changes_only_meshes, is_culled, is_filled, is_trimmed, keeps_mesh, keeps_other_meshes,
+  changes_only_meshes, is_culled, is_filled, is_trimmed, keeps_judging, keeps_mesh,
+  keeps_other_meshes,
 }
 import ./mesh {
-  Neighbors, changes_only_place, changes_only_record, has_no_negative_partner, is_available,
-  is_in_mesh, is_left_out, is_mended, is_owed_only_overdue, is_true_reason, is_truthful,
-  lists_joiners, lists_leavers, own_count, partner_count, was_overcrowded,
+  Neighbors, changes_only_place, changes_only_record, has_no_negative_partner, has_no_verdict_due,
+  lets_none_off, was_judged, is_available, is_in_mesh, is_left_out, is_mended, is_owed_only_overdue,
+  is_true_reason, is_truthful, lists_joiners, lists_leavers, own_count, partner_count,
+  was_overcrowded,
 }
 import ./neighbor {
-  Connection, Neighbor, Refusal, admits_fairly, ages_once, answers_duty, has_waited,
+  Connection, Neighbor, Refusal, admits_fairly, ages_judging, ages_once, answers_duty, has_waited,
   is_in_good_standing, keeps_account, keeps_penalties, keeps_waits,
 }
 import ./reputation { Reputation, exact_score }
@@ -87,6 +89,22 @@ pub type Node {
     }
   }
 
+  // Only a heartbeat or rejoining ends the judging of a former partner, whatever else it does.
+  claim every method except [heartbeat, mend, dismiss_negative, trim, dismiss] {
+    every peer, before in old @neighbors {
+      @neighbors.get(peer) is some(after) and stays_judged(before, after)
+    }
+  }
+
+  // Only a link that goes down starts that judging, or makes it last longer.
+  claim every method except [disconnect] {
+    every peer, after in @neighbors {
+      every topic, until in after.judged_until {
+        (old @neighbors).get(peer) is some(before) and before.judged_until.get(topic) == until
+      }
+    }
+  }
+
   // The settings and the subscriptions that the other claims go by never change.
   claim every method { @tuning == old @tuning and identical(@topics, old @topics) }
 
@@ -112,6 +130,10 @@ pub type Node {
 
   // Only the message itself can use up its id, so nothing else can keep it out.
   claim every method except [publish, receive_message] { identical(@seen, old @seen) }
+
+spec fn stays_judged(before: Neighbor, after: Neighbor) -> Bool {
+  every topic, _ in before.judged_until { after.is_judged(topic) }
+}
 
 spec fn earns_nothing(earlier: Neighbor?, after: Neighbor) -> Bool {
   before = earlier else return after.first_deliveries == 0 and after.reputation.credit == 0
@@ -172,6 +194,17 @@ pub fn Node.disconnect(edit self, peer: Peer, now: Duration) {
   claim changes_only_record(old @neighbors, @neighbors, peer)
   claim @neighbors[peer].reputation == (old @neighbors)[peer].reputation
 
+  // It's judged for each mesh that it was in, for long enough that all of its duties come due.
+  claim every topic: Topic {
+    before = (old @neighbors)[peer]
+    @neighbors[peer].judged_until.get(topic)
+      == if before.is_partner(topic) {
+        now + @tuning.deadline
+      } else {
+        before.judged_until.get(topic)
+      }
+  }
+
   // The neighbor still owes an answer for each copy that has left, and for no other.
   claim every id: MessageId {
     deadline = (old @neighbors)[peer].duties.get(id)
@@ -184,7 +217,7 @@ pub fn Node.disconnect(edit self, peer: Peer, now: Duration) {
     if neighbor.is_partner(topic) { size -= 1 }
   }
 
-  neighbor.disconnect()
+  neighbor.disconnect(judged_until: now + @tuning.deadline)
   neighbor.withdraw_duties(now + @tuning.deadline)
 }
 

@@ -157,7 +157,13 @@ test "a former partner holds no place, and is judged no longer once it has rejoi
   node.disconnect(Peer(0), 0s)
   node.disconnect(Peer(1), 0s)
   node.connect(Peer(0), subscriber(false))
-  node.accept_all([6, 0])
+  node.accept_all([6])
+  if each(true, false) {
+    node.accept_all([0])
+  } else {
+    for peer in [2, 3] { node.receive_rejection(Peer(peer), news, 0s) }
+    expect node.heartbeat(0s).invitations.map(one => one.peer) == [Peer(0)]
+  }
 
   node.receive_rejection(Peer(0), news, 0s)
   _ = node.receive_message(Peer(0), rubbish(7), 0s)
