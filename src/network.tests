@@ -282,6 +282,51 @@ test "a node that disconnects forgives the duties that aren't overdue, and nobod
   expect history.snapshots[0].neighbors[Peer(1)].reputation.score().units == score * 100
 }
 
+test "an answer that came while the copy was held still counts when the copy leaves sooner" {
+  // The message reaches a from c at 2.01s, and b's own copy comes at 2.02s. No receipt follows.
+  history = played("""
+    nodes a,b,c
+    topic news all
+    link all all 10ms
+    at 1.5s slow a 1h
+    at 2s publish c news
+    at 2.1s honest a
+    at 2.2s show a
+    at 2.2s publish a news
+    run 3s
+    """)
+  expect history.snapshots[0].neighbors[Peer(1)].duties.is_empty()
+  expect delays(history.publications[1]) == [10ms, 10ms]
+}
+
+test "a slow node's invitation leaves when it recovers" {
+  history = played("""
+    {pair}
+    set heartbeat 30s
+    at 0s slow ann 1h
+    at 1s {each("honest", "lazy", "faulty")} ann
+    at 1.02s show bob
+    at 1.021s show bob
+    """)
+  expect history.snapshots.map(one => one.neighbors[Peer(0)].is_partner(Topic(0))) == [false, true]
+}
+
+test "recovering doesn't bring back a packet that was dropped with its link, or the duty for it" {
+  leaver = each("ann", "bob")
+  history = played("""
+    {pair}
+    at 2s slow ann 1h
+    at 2s publish ann news
+    at 2.1s disconnect {leaver}
+    at 2.1s reconnect {leaver}
+    at 3.5s honest ann
+    at 4s publish ann news
+    run 9s
+    """)
+  expect history.publications.map(delays) == [[none], [20ms]]
+  expect dismissals(history) == []
+}
+
 test "a slow node's delay doesn't add up, and it's still slow after reconnecting" {
   history = chain_with("""
     at 1s slow a 100ms
