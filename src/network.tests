@@ -772,3 +772,54 @@ test "a rejection that's delayed past the wait doesn't leave a one-sided partner
   ]
   expect_mutual_meshes(mischief_script(plot), 0)
 }
+
+type Turn = publish | honest | lazy | faulty | slow(Tenths)
+
+test "a copy leaves as soon as any behavior since its sending allows, and its duty counts from then" (
+  turns: List<(Few, Turn)>,
+) {
+  // Ann has no heartbeat after the first, so the duties of the lazy bob all stay open.
+  var text = "{pair}\nset heartbeat 2000h\nrun 999h\nat 0s lazy bob"
+  var now = 1s, delay = 0s, is_faulty = false, departures = List<Duration?>()
+  for (pause, turn) in turns {
+    now += 300ms * pause
+    if turn == :publish {
+      text.add("\nat {now} publish ann news")
+      departures.push(if is_faulty { none } else { now + delay })
+      continue
+    }
+
+    delay = if turn is :slow(tenths) { 100ms * tenths } else { 0s }
+    is_faulty = turn == :faulty
+    text.add("\nat {now} {if turn is :slow(_) { "slow ann {delay}" } else { "{turn} ann" }}")
+    departures = departures.map(planned => min(try planned, now + delay))
+  }
+
+  history = played("{text}\nat 999h show ann")
+  duties = history.snapshots[0].neighbors[Peer(1)].duties
+  for id, publication in history.publications {
+    expect delays(publication) == [departures[id].map(at => at + 20ms - publication.at)]
+    expect duties.get(MessageId(id)) == departures[id].map(at => at + 500ms)
+  }
+}
+
+test "whatever peers do, packets on a link arrive in the order that they were sent" (
+  setup: Setup,
+  plot: List<(Second, Culprit, Mischief)>,
+  seed: u8,
+) {
+  var network = Network(script.parse(setup_script(setup, plot)), seed)
+  var latest = Map<(Peer, Peer), Int>(), now = 0s
+  while network.queue.peek() is some(next) {
+    expect next.at >= now
+    now = next.at
+    if next.event is :arrival(from, to, session, _) and session == network.session(from, to) {
+      // A packet is given its order as it's sent.
+      expect next.order > (latest.get((from, to)) else -1)
+      latest[(from, to)] = next.order
+      expect network.host(from).is_online and network.host(to).is_online
+    }
+
+    _ = network.advance()
+  }
+}
