@@ -12,8 +12,8 @@
   brings no dismissal, and the wait is the one from the refusal. With `deadline 3s`, a lazy node that
   reconnected and filled its mesh with another waited until 13.04s, against 16s for staying. Judging it
   until it confirms the invitation would close this.
-- **Should `honest` end a slow node's delay at once, and should deliveries after the run count?** Here a
-  node that was `slow 1h` stays an hour behind, and its messages count as delivered in a run of a minute.
+- **Should deliveries after the run count?** Here the messages of a node that's `slow 1h` count as
+  delivered in a run of a minute.
 - **Which partners did a node "choose itself"?** Here they're the neighbors that it dialed, and not
   the ones that dialed it. Counting whoever it invited would let a crowd that dials in fill its mesh.
 - **What is a duty?** Here, a partner that's sent a message has to show in time that it's passing the
@@ -35,6 +35,7 @@
    long as the round trip fits in the deadline.
 9. By disconnecting, a partner escapes no duty for a copy that has left, and no dismissal or wait that
    its conduct until then had earned.
+10. Packets on a link arrive in the order that they were sent, however their sender's behavior changes.
 
 ## Other rules
 - Messages travel only along meshes, and one that's missed isn't fetched later.
@@ -46,9 +47,9 @@
 - When the run ends, steps and heartbeats stop, but packets on their way still arrive. A step after the
   end is a mistake in the script.
 - A node has one behavior at a time. A lazy node still sends its own messages, and only subscribers publish.
-- A node's packets leave in order, so one that was slow is delayed by what it's still holding, even once
-  it's honest. Disconnecting it drops those packets, and ends that delay. Disconnecting their receiver
-  drops them too, but leaves the delay.
+- Disconnecting a slow node drops the packets that it holds, and disconnecting their receiver does too.
+- Packets and heartbeats at the same time go in the order that they were sent or scheduled, even if a
+  packet left sooner than planned.
 - Two nodes have at most one link, which is the first that the script gives them.
 - Disconnecting ends partnerships, and loses the packets on those links. The node that disconnects may be
   charged, and dismissed, for a copy or an answer that was lost on the way. Nothing is owed for a copy that

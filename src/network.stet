@@ -16,17 +16,21 @@ type Packet =
 
 type Event =
   | step(index: Int)
+  | departure(Peer)  // Some of what it holds may be due to leave.
   | arrival(from: Peer, to: Peer, session: Int, packet: Packet)
   | heartbeat(Peer)
 
 type Scheduled { at: Duration, order: Int, event: Event }
+
+// A packet that's been sent. It takes its place among the events then, whenever it leaves.
+type Outgoing { to: Peer, session: Int, packet: Packet, order: Int, leaves_at: Duration }
 
 // Every node follows the same rules. Its scripted behavior decides what becomes of what it sends.
 type Host {
   node: Node,
   links: Map<Peer, Link>,
   behavior: Behavior = :honest,
-  last_departure: Duration = 0s,
+  held: Deque<Outgoing> = Deque(),  // in the order of sending, which is also the order of leaving
   is_online: Bool = true,
   disconnections: Int = 0,
 }
@@ -41,11 +45,9 @@ fn Host.role(self) -> Role {
   }
 }
 
-// Returns when a packet leaves. It can't pass those that a slow node is still holding.
-fn Host.depart(edit self, now: Duration) -> Duration {
-  delay = if @behavior is :slow(extra) { extra } else { 0s }
-  @last_departure = max(@last_departure, now + delay)
-  @last_departure
+// Returns when a packet that's sent now leaves. Nothing that the node holds leaves later.
+fn Host.departure(self, now: Duration) -> Duration {
+  if @behavior is :slow(delay) { now + delay } else { now }
 }
 
 type Network {
@@ -104,11 +106,21 @@ fn Network.introduce(edit self, peer: Peer, other: Peer) {
 }
 
 // At any one time, the script's steps come first, in the order of their lines. The other events
-// follow in the order that they were scheduled, so packets on a link never pass each other.
+// follow in the order that they were scheduled, so packets on a link never pass each other. A
+// departure only queues arrivals, so it goes ahead of them all.
 fn Network.schedule(edit self, at: Duration, event: Event) {
-  order = if event is :step(index) { index } else { @script.steps.size + @scheduled_count }
-  @scheduled_count += 1
+  order = match event {
+    :departure(_) => -1
+    :step(index) => index
+    else => @next_order()
+  }
+
   @queue.push(Scheduled { at, order, event }, is_earlier)
+}
+
+fn Network.next_order(edit self) -> Int {
+  @scheduled_count += 1
+  @script.steps.size + @scheduled_count
 }
 
 fn is_earlier(a: Scheduled, b: Scheduled) -> Bool { (a.at, a.order) < (b.at, b.order) }
@@ -123,6 +135,7 @@ fn Network.advance(edit self) -> Bool {
   @now = next.at
   match next.event {
     :step(index) => @take_step(index, @script.steps[index])
+    :departure(peer) => @release(peer)
     :arrival(from, to, session, packet) => if session == @session(from, to) {
       @receive(from, to, packet)
     }
@@ -152,7 +165,7 @@ fn Network.take_step(edit self, index: Int, step: Step) {
 
     match step.action {
       :publish(topic, _) => @publish(peer, topic)
-      :behave(behavior) => @host(peer).behavior = behavior
+      :behave(behavior) => @behave(peer, behavior)
       :disconnect => @disconnect(peer)
       :reconnect => @reconnect(peer)
       :show => @show(peer)
@@ -162,6 +175,26 @@ fn Network.take_step(edit self, index: Int, step: Step) {
   if step.action is :publish(_, some(repeat)) {
     @schedule_again(:step(index), repeat.interval, repeat.until else @script.length)
   }
+}
+
+// What the node holds leaves no later than a packet that it sent now would.
+fn Network.behave(edit self, peer: Peer, behavior: Behavior) {
+  edit host = @host(peer)
+  host.behavior = behavior
+  latest = host.departure(@now)
+  for position in reverse 0..host.held.size {
+    edit outgoing = host.held[position]
+    if outgoing.leaves_at <= latest { break }
+    outgoing.leaves_at = latest
+
+    // Rubbish has no duty, and a copy's may have been answered or cancelled already.
+    if outgoing.packet is :message(message)
+        and host.node.neighbors[outgoing.to].duties.has(message.id) {
+      host.node.record_sent(outgoing.to, message.id, latest)
+    }
+  }
+
+  if not host.held.is_empty() { @schedule(latest, :departure(peer)) }
 }
 
 // Each node has the same scores and waits for the neighbors that it knew, and no new duties for
@@ -203,7 +236,7 @@ fn Network.disconnect(edit self, peer: Peer) {
   edit host = @host(peer)
   host.is_online = false
   host.disconnections += 1
-  host.last_departure = @now  // What it was holding is lost.
+  host.held.clear()
   for other in host.links.keys() {
     invariant remembers_all(old @hosts, @hosts, @now, [])
 
@@ -342,13 +375,30 @@ fn Network.send_copy(edit self, from: Peer, to: Peer, message: Message) {
 
   @send(from, to, :message(message))
   edit sender = @host(from)
-  sender.node.record_sent(to, message.id, sender.last_departure)
+  sender.node.record_sent(to, message.id, sender.departure(@now))
 }
 
 fn Network.send(edit self, from: Peer, to: Peer, packet: Packet) {
-  leaves_at = @host(from).depart(@now)
-  arrives_at = leaves_at + @host(from).links[to].latency
-  @schedule(arrives_at, :arrival(from, to, @session(from, to), packet))
+  leaves_at = @host(from).departure(@now)
+  outgoing = Outgoing { to, session: @session(from, to), packet, order: @next_order(), leaves_at }
+  if leaves_at == @now {
+    @transmit(from, outgoing)
+  } else {
+    @host(from).held.push_back(outgoing)
+    @schedule(leaves_at, :departure(from))
+  }
+}
+
+fn Network.release(edit self, peer: Peer) {
+  while @host(peer).held.first() is some(first) and first.leaves_at <= @now {
+    @transmit(peer, @host(peer).held.remove(0))
+  }
+}
+
+fn Network.transmit(edit self, from: Peer, outgoing: Outgoing) {
+  at = outgoing.leaves_at + @host(from).links[outgoing.to].latency
+  event = Event.arrival(from, outgoing.to, outgoing.session, outgoing.packet)
+  @queue.push(Scheduled { at, order: outgoing.order, event }, is_earlier)
 }
 
 fn Network.note(edit self, node: Peer, decision: Decision) {

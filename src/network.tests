@@ -197,10 +197,13 @@ test "a slow node's invitations and rejections are late too" {
 }
 
 test "what a slow node is holding isn't passed by what it sends after it recovers" {
-  history =
-    chain_with("at 1s slow a 2s\nat 2s publish a news\nat 3s honest a\nat 3s publish a news")
-  expect history.publications.map(delays) == [[2.01s, 2.03s], [1.01s, 1.03s]]
-  expect dismissals(history) == []
+  steps = "at 1s slow a 2s\nat 2s publish a news\nat 3s honest a\nat 3s publish a news"
+  var network = Network(script.parse("{chain}\nset heartbeat 900ms\n{steps}\nrun 9s"), 1)
+  while network.advance() {}
+
+  expect network.history.publications.map(delays) == [[1.01s, 1.03s], [10ms, 30ms]]
+  expect network.host(Peer(1)).node.seen.keys() == [MessageId(0), MessageId(1)]
+  expect dismissals(network.history) == []
 }
 
 test "what a slow node was holding is lost when it disconnects, and no longer delays it" {
@@ -221,8 +224,8 @@ test "a partner isn't blamed for a copy that was still being held when the link 
   history = chain_with("""
     at 1s slow a 2s
     at 2s publish a news
-    at 2s honest a
     at {at} disconnect {leaver}
+    at {at} honest a
     at {at} reconnect {leaver}
     at 9s show a
     """)
