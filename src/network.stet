@@ -383,10 +383,12 @@ fn Network.send(edit self, from: Peer, to: Peer, packet: Packet) {
   outgoing = Outgoing { to, session: @session(from, to), packet, order: @next_order(), leaves_at }
   if leaves_at == @now {
     @transmit(from, outgoing)
-  } else {
-    @host(from).held.push_back(outgoing)
-    @schedule(leaves_at, :departure(from))
+    return
   }
+
+  // Packets that leave together share one departure.
+  if @host(from).held.last()?.leaves_at != leaves_at { @schedule(leaves_at, :departure(from)) }
+  @host(from).held.push_back(outgoing)
 }
 
 fn Network.release(edit self, peer: Peer) {
