@@ -1,27 +1,11 @@
 # Notes
 
 ## Open questions
-- **Should a node that hears nothing try other partners?** Here it doesn't. A lazy partner is only found
-  out by being sent a message, so a node whose partners are all lazy has none to send, and keeps them
-  for good. With 500 of 1,000 nodes lazy and `pick 8`, seven honest nodes still got nothing after ten
-  minutes, though each had an honest neighbor. A node can't tell this from a quiet topic, so a cure would
-  be to swap a silent partner now and then, which would dismiss honest ones too. Nor does anything help a
-  node whose neighbors' meshes are all full: of ten honest nodes that dial one hub, four get nothing.
 - **Has a former partner rejoined if it's invited and then refuses?** Here it has, since an invited
   neighbor is a partner at once, so its judging ends. A duty that comes due later is still charged, but
   brings no dismissal, and the wait is the one from the refusal. With `deadline 3s`, a lazy node that
   reconnected and filled its mesh with another waited until 13.04s, against 16s for staying. Judging it
   until it confirms the invitation would close this.
-- **Should deliveries after the run count?** Here the messages of a node that's `slow 1h` count as
-  delivered in a run of a minute.
-- **Which partners did a node "choose itself"?** Here they're the neighbors that it dialed, and not
-  the ones that dialed it. Counting whoever it invited would let a crowd that dials in fill its mesh.
-- **What is a duty?** Here, a partner that's sent a message has to show in time that it's passing the
-  message on: it sends its own copy back, or a receipt if no copy is due. Without receipts, an honest
-  node far from the publisher would look just like a lazy one. A peer that forged receipts would
-  escape this penalty, though it would earn no credit. No scripted peer forges them.
-- **Is a score for each topic?** Here a neighbor has one score, so rubbish on one topic costs it every
-  mesh. Waiting periods are for each topic.
 
 ## Rules that must always hold
 1. A neighbor with a negative score is never invited into a mesh, and can't invite itself in.
@@ -38,14 +22,19 @@
 10. Packets on a link arrive in the order that they were sent, however their sender's behavior changes.
 
 ## Other rules
+- A node doesn't swap a partner merely for being silent, since it can't tell that from a quiet topic.
+- A full mesh refuses a neighbor that it didn't dial, even one that has no other partner.
+- The partners that a node "chose itself" are the neighbors that it dialed, and not whoever it invited.
+- A duty is met by a copy or a receipt. A forged receipt would meet it too, but no scripted peer forges one.
+- A neighbor has one score across topics, so rubbish on one costs it every mesh. Waits are for each topic.
 - Messages travel only along meshes, and one that's missed isn't fetched later.
 - Coverage counts every subscriber but the publisher, under the role that it had when the message was
   published. A message from an offline or faulty publisher counts too.
 - Meshes start empty. First heartbeats are spread evenly over one heartbeat, in the order that the nodes
   were declared, so a message that's published before they're over may not get far.
 - Steps at the same time run in the order of their lines, and before any packet or heartbeat at that time.
-- When the run ends, steps and heartbeats stop, but packets on their way still arrive. A step after the
-  end is a mistake in the script.
+- When the run ends, steps and heartbeats stop, but packets that are held or on their way still arrive,
+  and count toward coverage. A step after the end is a mistake in the script.
 - A node has one behavior at a time. A lazy node still sends its own messages, and only subscribers publish.
 - Disconnecting a slow node drops the packets that it holds, and disconnecting their receiver does too.
 - Packets and heartbeats at the same time go in the order that they were sent or scheduled, even if a
