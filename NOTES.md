@@ -1,13 +1,14 @@
 # Notes
 
 ## Open questions
-- **Has a former partner rejoined if it's invited and then refuses?** Here it has, since an invited
-  neighbor is a partner at once, so its judging ends. A duty that comes due later is still charged, but
-  brings no dismissal, and the wait is the one from the refusal. With `deadline 3s`, a lazy node that
-  reconnected and filled its mesh with another waited until 13.04s, against 16s for staying. Judging it
-  until it confirms the invitation would close this.
+- **Can a receipt make up for a broken promise?** Here it can, since a neighbor has one duty for each
+  message, and a copy or a receipt meets any duty. Say that a node asks a partner for a message, gets it
+  elsewhere, and passes it on to that partner. If the partner dropped or spoiled its answer, but sends a
+  receipt before the request's deadline, it isn't charged for a missed duty.
 
 ## Rules that must always hold
+These hold with gossip on or off.
+
 1. A neighbor with a negative score is never invited into a mesh, and can't invite itself in.
 2. Reconnecting doesn't erase a penalty. Only time makes one fade.
 3. Nothing shortens a waiting period, and nobody rejoins a mesh during one.
@@ -20,6 +21,10 @@
 9. By disconnecting, a partner escapes no duty for a copy that has left, and no dismissal or wait that
    its conduct until then had earned.
 10. Packets on a link arrive in the order that they were sent, however their sender's behavior changes.
+11. A node never makes an offer or a request to a neighbor whose score is negative.
+12. If all nodes are honest and stay online, round trips fit in the deadline, and `gossip` is longer than
+    `heartbeat`, then a message reaches every subscriber that's linked to its publisher through
+    subscribers, whatever the meshes, if the run is long enough.
 
 ## Other rules
 - A node doesn't swap a partner merely for being silent, since it can't tell that from a quiet topic.
@@ -27,24 +32,31 @@
 - The partners that a node "chose itself" are the neighbors that it dialed, and not whoever it invited.
 - A duty is met by a copy or a receipt. A forged receipt would meet it too, but no scripted peer forges one.
 - A neighbor has one score across topics, so rubbish on one costs it every mesh. Waits are for each topic.
-- Messages travel only along meshes, and one that's missed isn't fetched later.
+- With gossip off, messages travel only along meshes, and one that's missed isn't fetched later.
+- A neighbor has at most one open duty for each message, and a further copy or request doesn't move its
+  deadline. An overdue duty is open until a heartbeat charges it.
+- A score counts when an offer or a request is made. One that a slow node holds still leaves if the
+  neighbor's score has turned negative meanwhile.
+- Offers go out topic by topic, in the order that the topics were declared and the links were made.
+- A copy that's passed on from a fetched one doesn't count as `fetched`. An answer that's late does.
 - Coverage counts every subscriber but the publisher, under the role that it had when the message was
   published. A message from an offline or faulty publisher counts too.
 - Meshes start empty. First heartbeats are spread evenly over one heartbeat, in the order that the nodes
   were declared, so a message that's published before they're over may not get far.
 - Steps at the same time run in the order of their lines, and before any packet or heartbeat at that time.
 - When the run ends, steps and heartbeats stop, but packets that are held or on their way still arrive,
-  and count toward coverage. A step after the end is a mistake in the script.
+  and count toward coverage. Requests and answers go on. A step after the end is a mistake in the script.
 - A node has one behavior at a time. A lazy node still sends its own messages, and only subscribers publish.
 - Disconnecting a slow node drops the packets that it holds, and disconnecting their receiver does too.
 - Packets and heartbeats at the same time go in the order that they were sent or scheduled, even if a
   packet left sooner than planned.
 - Two nodes have at most one link, which is the first that the script gives them.
 - Disconnecting ends partnerships, and loses the packets on those links. The node that disconnects may be
-  charged, and dismissed, for a copy or an answer that was lost on the way. Nothing is owed for a copy that
-  was due to leave at that moment or later.
-- A refusal or a rejection doesn't end the judging of a former partner, and it doesn't last longer if the
-  other end disconnects too. Its dismissal is listed just where a partner's would be.
+  charged, and dismissed, for a copy, a request or an answer that was lost on the way. Nothing is owed for
+  a copy or a request that was due to leave at that moment or later.
+- Rejoining, a refusal or a rejection doesn't end the judging of a former partner, but any dismissal of it
+  on that topic does, even for overcrowding. The judging doesn't last longer if the other end disconnects
+  too. Its dismissal is listed just where a partner's would be.
 - Refusing an invitation during a wait starts the wait again, so it may end later than a dismissal's line says.
 - Any score below zero is negative, even -0.01. Fading rounds down, so unless `fade` is 0% every penalty
   ends. At the defaults, one invalid message keeps a neighbor out for about 100 seconds, and one missed
