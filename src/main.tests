@@ -406,3 +406,50 @@ test "a copy that leaves sooner than planned has its deadline sooner too" with s
     """
   expect_report("", input, stdout)
 }
+
+test "a former partner that's invited and refuses is still dismissed" with scenarios {
+  input = """
+    nodes ann,cat,bob
+    topic news all
+    link ann bob 20ms
+    link cat bob 20ms
+    set mesh-size 1
+    set mesh-max 1
+    set mesh-own 1
+    set deadline 3s
+    at 0s disconnect cat
+    at 2s lazy bob
+    at 2100ms publish ann news
+    at 2200ms disconnect bob
+    at 3100ms reconnect cat,bob
+    at 7s show ann
+    run 7s
+    """
+  stdout = """
+    3 nodes, 1 message, 7s
+
+    Coverage
+    topic  receivers  delivered  coverage  median  slowest
+    news   lazy             1/1    100.0%  0.020s   0.020s
+    news   offline          0/1      0.0%       -        -
+
+    Coverage of honest receivers, by time of publishing: none
+
+    Dismissals: 1 for missed duties
+      time  node  dismissed  topic  reason         score  credit  missed  invalid  waits until
+    6.000s  ann   bob        news   missed duties  -2.00    0.00   -2.00     0.00      16.000s
+
+    Invitations and refusals
+      time  node  decision  neighbor  topic  grounds
+    0.000s  ann   invited   bob       news   score 0.00
+    3.333s  cat   invited   bob       news   score 0.00
+    4.000s  ann   invited   bob       news   score 0.00
+    4.020s  bob   refused   ann       news   mesh full
+
+    Neighbors of ann at 7s
+    neighbor  score  credit  missed  invalid  firsts  link    meshes
+    bob       -2.00    0.00   -2.00     0.00       0  dialed  out of news until 16.000s
+
+    """
+  expect_report("--invitations", input, stdout)
+}

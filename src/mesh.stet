@@ -188,7 +188,7 @@ pub spec fn has_no_verdict_due(neighbors: Neighbors, topic: Topic, now: Duration
 }
 
 // A former partner is only let off once its time is up, and then only with a score that isn't
-// negative. Until then it's still judged, or it has rejoined, or it's among the dismissals.
+// negative. Until then it's still judged, even if it has rejoined, or it's among the dismissals.
 pub spec fn lets_none_off(
   dismissals: [Dismissal],
   earlier: Neighbors,
@@ -201,7 +201,6 @@ pub spec fn lets_none_off(
         and later.get(peer) is some(after)
         and (now < until or after.reputation.is_negative()) {
       after.judged_until.get(topic) == until
-        or after.is_partner(topic)
         or any one in dismissals { one.peer == peer and one.topic == topic }
     }
   }

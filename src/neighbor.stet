@@ -145,11 +145,11 @@ pub fn Neighbor.refusal(self, topic: Topic, now: Duration) -> Refusal? {
   none
 }
 
+// A former partner is still judged, or it could escape by refusing an invitation.
 pub fn Neighbor.admit(edit self, topic: Topic, now: Duration) {
   proved require is_in_good_standing(self, topic, now)
 
   @partner_since[topic] = now
-  @stop_judging(topic)
 }
 
 pub fn Neighbor.stop_judging(edit self, topic: Topic) { @judged_until.swap_remove(topic) }

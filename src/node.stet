@@ -89,7 +89,7 @@ pub type Node {
     }
   }
 
-  // Only a heartbeat or rejoining ends the judging of a former partner, whatever else it does.
+  // Only a heartbeat ends the judging of a former partner, whatever else it does.
   claim every method except [heartbeat, mend, dismiss_negative, trim, dismiss] {
     every peer, before in old @neighbors {
       @neighbors.get(peer) is some(after) and stays_judged(before, after)
@@ -132,7 +132,7 @@ pub type Node {
   claim every method except [publish, receive_message] { identical(@seen, old @seen) }
 
 spec fn stays_judged(before: Neighbor, after: Neighbor) -> Bool {
-  every topic, _ in before.judged_until { after.is_judged(topic) }
+  every topic, _ in before.judged_until { after.judged_until.has(topic) }
 }
 
 spec fn earns_nothing(earlier: Neighbor?, after: Neighbor) -> Bool {

@@ -151,7 +151,7 @@ test "a former partner is judged until the first heartbeat that's a deadline aft
   expect node.heartbeat(4s) == Upkeep {}
 }
 
-test "a former partner holds no place, and is judged no longer once it has rejoined" {
+test "a former partner holds no place, and is still judged once it has rejoined" {
   var node = node_with(7)
   node.accept_all([0, 1, 2, 3, 4, 5])
   node.disconnect(Peer(0), 0s)
@@ -167,8 +167,22 @@ test "a former partner holds no place, and is judged no longer once it has rejoi
 
   node.receive_rejection(Peer(0), news, 0s)
   _ = node.receive_message(Peer(0), rubbish(7), 0s)
-  expect node.heartbeat(0.1s) == Upkeep {}
+  expect node.heartbeat(0.1s).dismissals.map(one => one.peer) == [Peer(0)]
+  expect node.heartbeat(0.2s) == Upkeep {}
   expect node.neighbors[Peer(1)].waits_until.is_empty()
+}
+
+test "a dismissal for overcrowding ends the judging of a former partner" {
+  var node = node_with(8, dialed: 2)
+  node.accept_all([2, 3, 4, 5, 6, 7])
+  for peer in [3, 6] { _ = node.receive_message(Peer(peer), valid(peer), 0s) }
+  node.disconnect(Peer(2), 0s)
+  node.connect(Peer(2), subscriber(false))
+  node.accept_all([2])
+  expect node.heartbeat(0.1s).dismissals.any(one => one.peer == Peer(2) and one.reason == :surplus)
+
+  _ = node.receive_message(Peer(2), rubbish(7), 0.1s)
+  expect node.heartbeat(0.2s) == Upkeep {}
 }
 
 test "trimming keeps the most useful partners beside the dialed ones" (seed: Int) {
@@ -262,10 +276,7 @@ fn Known.part(edit self, topic: Int, now: Duration) {
   @waits[topic] = now + 2s
 }
 
-fn Known.join(edit self, topic: Int) {
-  @meshes[topic] = true
-  @fell_at[topic] = none
-}
+fn Known.join(edit self, topic: Int) { @meshes[topic] = true }
 
 fn Known.go_down(edit self, now: Duration) {
   for topic in 0..2 {
@@ -344,6 +355,7 @@ fn follow_upkeep(edit model: List<Known>, upkeep: Upkeep, topic: Int, now: Durat
   for spare in spares {
     expect model[Int(spare.peer)].meshes[topic]
     model[Int(spare.peer)].part(topic, now)
+    model[Int(spare.peer)].fell_at[topic] = none
   }
 
   kept = model.filter(known => known.meshes[topic])
@@ -432,6 +444,7 @@ test "a node agrees with a plain model" (moves: List<Move>, seed: u8) {
       for topic in 0..2 {
         expect neighbor.is_partner(Topic(topic)) == known.meshes[topic]
         expect (neighbor.waits_until.get(Topic(topic)) else 0s) == known.waits[topic]
+        expect neighbor.judged_until.get(Topic(topic)) == known.fell_at[topic].map(at => at + 500ms)
       }
     }
   }
