@@ -170,7 +170,15 @@ pub fn Neighbor.reward_first(edit self, tuning: Tuning) {
 
 pub fn Neighbor.penalize_invalid(edit self, tuning: Tuning) { @reputation.penalize_invalid(tuning) }
 
-pub fn Neighbor.assign_duty(edit self, id: MessageId, deadline: Duration) { @duties[id] = deadline }
+// A duty that's open already keeps its deadline, even if that has passed.
+pub fn Neighbor.assign_duty(edit self, id: MessageId, deadline: Duration) {
+  _ = @duties.get_or_insert(id, deadline)
+}
+
+// If the duty is open, it's due by the given time at the latest.
+pub fn Neighbor.hasten_duty(edit self, id: MessageId, latest: Duration) {
+  if edit @duties.get(id) is some(deadline) { deadline = min(deadline, latest) }
+}
 
 // Drops the duties whose deadlines are at the given time or later.
 pub fn Neighbor.withdraw_duties(edit self, due_from: Duration) {

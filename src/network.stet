@@ -186,11 +186,8 @@ fn Network.behave(edit self, peer: Peer, behavior: Behavior) {
     edit outgoing = host.held[position]
     if outgoing.leaves_at <= latest { break }
     outgoing.leaves_at = latest
-
-    // Rubbish has no duty, and a copy's may have been answered or cancelled already.
-    if outgoing.packet is :message(message)
-        and host.node.neighbors[outgoing.to].duties.has(message.id) {
-      host.node.record_sent(outgoing.to, message.id, latest)
+    if outgoing.packet is :message(message) {
+      host.node.record_hastened(outgoing.to, message.id, latest)
     }
   }
 

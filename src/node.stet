@@ -54,6 +54,7 @@ pub type Node {
     receive_message,
     receive_receipt,
     record_sent,
+    record_hastened,
     disconnect,
     forgive_duties,
   ] {
@@ -361,12 +362,35 @@ spec fn is_scored(
 pub fn Node.record_sent(edit self, to: Peer, id: MessageId, leaves_at: Duration) {
   claim changes_only_record(old @neighbors, @neighbors, to)
   claim @neighbors[to].reputation == (old @neighbors)[to].reputation
-  claim @neighbors[to].duties[id] == leaves_at + @tuning.deadline
   claim every other: MessageId {
     other == id or @neighbors[to].duties.get(other) == (old @neighbors)[to].duties.get(other)
   }
 
+  // A duty that's open already keeps its deadline.
+  claim @neighbors[to].duties[id]
+    == ((old @neighbors)[to].duties.get(id) else (leaves_at + @tuning.deadline))
+
   @neighbors[to].assign_duty(id, leaves_at + @tuning.deadline)
+}
+
+// A packet that was held leaves sooner than planned. Its duty may have been met or cancelled by
+// now, or may have been opened by an earlier packet.
+pub fn Node.record_hastened(edit self, to: Peer, id: MessageId, leaves_at: Duration) {
+  claim changes_only_record(old @neighbors, @neighbors, to)
+  claim @neighbors[to].reputation == (old @neighbors)[to].reputation
+
+  // No duty is opened, closed or put off.
+  claim every duty: MessageId {
+    deadline = (old @neighbors)[to].duties.get(duty)
+    @neighbors[to].duties.get(duty)
+      == if duty == id and deadline is some(due) {
+        min(due, leaves_at + @tuning.deadline)
+      } else {
+        deadline
+      }
+  }
+
+  @neighbors[to].hasten_duty(id, leaves_at + @tuning.deadline)
 }
 
 pub fn Node.receive_receipt(edit self, from: Peer, id: MessageId, now: Duration) {

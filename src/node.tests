@@ -137,6 +137,24 @@ test "a copy or a receipt does a duty, but silence, lateness and rubbish don't" 
   expect List.filled_by(5, peer => node.score(peer)) == [0, 0, -2, -2, -21]
 }
 
+test "a further copy doesn't move a duty's deadline, until the duty has been charged" {
+  var node = node_with(1)
+  for leaves_at in [1s, 1.2s, 1.9s] { node.record_sent(Peer(0), MessageId(7), leaves_at) }
+  expect node.neighbors[Peer(0)].duties.values() == [1.5s]
+
+  _ = node.heartbeat(2s)
+  node.record_sent(Peer(0), MessageId(7), 2s)
+  expect node.score(0) == -2 and node.neighbors[Peer(0)].duties.values() == [2.5s]
+}
+
+test "a packet that leaves sooner opens no duty, and puts none off" {
+  var node = node_with(1)
+  node.record_sent(Peer(0), MessageId(0), 1s)
+  node.record_sent(Peer(0), MessageId(1), 9s)
+  for id in 0..3 { node.record_hastened(Peer(0), MessageId(id), 2s) }
+  expect node.neighbors[Peer(0)].duties.values() == [1.5s, 2.5s]
+}
+
 test "a former partner is judged until the first heartbeat that's a deadline after it left" {
   (beat_at, dismissed) = each((1.5s - 1us, 1), (1.5s, 0))
   var node = node_with(1)
