@@ -116,6 +116,11 @@ pub fn Neighbor.is_dialed(self) -> Bool {
   @connection?.is_dialed else false
 }
 
+// Whether it's connected, and subscribes to the topic.
+pub fn Neighbor.shares(self, topic: Topic) -> Bool {
+  @connection is some(connection) and connection.topics.has(topic)
+}
+
 pub fn Neighbor.connect(edit self, take connection: Connection) { @connection = connection }
 
 // Its duties still stand, and it's still judged for its meshes, or it could escape by reconnecting.
@@ -136,10 +141,7 @@ pub fn Neighbor.refusal(self, topic: Topic, now: Duration) -> Refusal? {
       and @connection is some(connection)
       and connection.topics.has(topic))
 
-  if not (@connection is some(connection) and connection.topics.has(topic)) {
-    return :not_subscribed
-  }
-
+  if not @shares(topic) { return :not_subscribed }
   if @reputation.is_negative() { return :negative_score }
   if @waits_until.get(topic) is some(until) and now < until { return :waiting }
   none

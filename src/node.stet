@@ -1,6 +1,6 @@
 // The rules that one node follows. It has no clock and no network: each method is told what
 // happened and when, and returns what the node has to send.
-part heartbeat
+part gossip, heartbeat
 
 import random
 import ./ids { MessageId, Peer, Topic }
@@ -26,7 +26,8 @@ pub type Node {
   pub readonly tuning: Tuning,
   pub readonly topics: Set<Topic>,
   pub readonly neighbors: Map<Peer, Neighbor> = Map(),  // including those that have disconnected
-  pub readonly seen: Map<MessageId, Duration> = Map(),  // when each valid message first came
+  // the valid messages, in the order they came
+  pub readonly seen: Map<MessageId, Sighting> = Map(),
   mesh_sizes: Map<Topic, Int> = Map(),  // saves counting the partners at every invitation
   rng: random.Rng,
 }
@@ -144,6 +145,9 @@ spec fn earns_nothing(earlier: Neighbor?, after: Neighbor) -> Bool {
 
 // `is_valid` stands for the check of a signature. Rubbish may carry the id of a real message.
 pub data Message { id: MessageId, topic: Topic, is_valid: Bool }
+
+// `at` is when the node published a message, or first got it.
+pub data Sighting { topic: Topic, at: Duration }
 
 pub type Reception =
   | rubbish
@@ -280,12 +284,12 @@ fn as_candidate(peer: Peer, neighbor: Neighbor) -> Candidate {
 // Returns the partners to send one of the node's own messages to.
 pub fn Node.publish(edit self, id: MessageId, topic: Topic, now: Duration) -> List<Peer> {
   // Nobody can earn credit by sending it back.
-  claim @seen.has(id)
+  claim @seen.get(id) == Sighting { topic, at: now }
   claim every other, _ in @seen { other == id or (old @seen).has(other) }
 
   claim every peer: Peer { result.has(peer) == is_in_mesh(@neighbors, peer, topic) }
 
-  @seen[id] = now
+  @seen[id] = Sighting { topic, at: now }
   @partners(topic).map(partner => partner.peer)
 }
 
@@ -296,6 +300,13 @@ pub fn Node.receive_message(edit self, from: Peer, message: Message, now: Durati
   // A valid message is no longer new, but rubbish doesn't use up its id.
   claim if message.is_valid { @seen.has(message.id) } else { identical(@seen, old @seen) }
   claim every other, _ in @seen { other == message.id or (old @seen).has(other) }
+
+  // A message's age counts from its first copy.
+  claim if result is :first(_) {
+    @seen[message.id] == Sighting { topic: message.topic, at: now }
+  } else {
+    identical(@seen, old @seen)
+  }
 
   // The first sender gets the credit, and nobody else gets any.
   claim if result is :first(_) {
@@ -331,14 +342,14 @@ pub fn Node.receive_message(edit self, from: Peer, message: Message, now: Durati
   }
 
   sender.answer_duty(message.id, now)
-  if @seen.get(message.id) is some(seen_at) {
+  if @seen.get(message.id) is some(sighting) {
     // Whoever was a partner when the message came has been sent a copy or a receipt already.
-    was_partner = sender.partner_since.get(message.topic) is some(since) and since < seen_at
+    was_partner = sender.partner_since.get(message.topic) is some(since) and since < sighting.at
     return :duplicate(not was_partner)
   }
 
   sender.reward_first(@tuning)
-  @seen[message.id] = now
+  @seen[message.id] = Sighting { topic: message.topic, at: now }
   :first(@partners(message.topic).map(partner => partner.peer).filter(peer => peer != from))
 }
 

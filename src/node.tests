@@ -241,6 +241,47 @@ test "a heartbeat draws lots among equal scores" {
   for peer in 0..8 { expect 0 < meshes.count(mesh => mesh.has(peer)) < 30 }
 }
 
+// A node that offers each message of news and sport for 3s.
+fn gossiper(neighbors: Int) -> Node {
+  var node = Node(Tuning { gossip: 3s }, Set.of([news, sport]), random.new(0))
+  for peer in 0..neighbors { node.connect(Peer(peer), subscriber(false)) }
+  node
+}
+
+fn Node.offered(self, now: Duration) -> List<(Topic, List<Int>)> {
+  @offers(now).map(offer => (offer.topic, offer.ids.map(id => Int(id))))
+}
+
+test "a node offers each topic's recent messages, oldest first, and never rubbish" {
+  var node = gossiper(2)
+  expect node.offered(0s) == []
+  _ = node.publish(MessageId(9), sport, 1s)
+  _ = node.receive_message(Peer(0), valid(7), 1s)
+  _ = node.publish(MessageId(3), news, 2s)
+  _ = node.receive_message(Peer(0), valid(7), 3s)
+  _ = node.receive_message(Peer(1), rubbish(8), 3s)
+  expect node.offered(4s - 1us) == [(news, [7, 3]), (sport, [9])]
+  expect node.offered(4s) == [(news, [3])]
+  expect node.offered(5s) == []
+}
+
+test "with gossip off, a node doesn't even offer what it got this instant" {
+  var node = node_with(1)
+  _ = node.publish(MessageId(7), news, 1s)
+  expect node.offers(1s) == []
+}
+
+test "an offer goes to partners and those who wait, but not to a negative score or an outsider" {
+  var node = gossiper(6)
+  node.accept_all([0])
+  node.receive_rejection(Peer(1), news, 0s)
+  _ = node.receive_message(Peer(2), rubbish(7), 0s)
+  node.disconnect(Peer(3), 0s)
+  node.connect(Peer(4), Connection { is_dialed: false, topics: Set.of([sport]) })
+  _ = node.receive_message(Peer(5), valid(7), 0s)
+  expect node.offers(1s).map(offer => offer.recipients) == [[Peer(0), Peer(1), Peer(5)]]
+}
+
 type Deed = invite | reject | answer | repeat | spoil | reconnect
 
 // This takes well under a second, and minutes if the node goes through its neighbors each time.

@@ -171,6 +171,7 @@ fn apply_setting(edit tuning: Tuning, name: Str, value: Str) {
     "heartbeat" => tuning.heartbeat = words.period(value)
     "deadline" => tuning.deadline = words.period(value)
     "wait" => tuning.wait = words.period(value)
+    "gossip" => tuning.gossip = words.duration(value)
     "fade" => tuning.fade =
       FadePercent.of(words.percent(value)) else fail expected("a share below 100%", value)
     "first-credit" => tuning.first_credit = words.weight(value)

@@ -51,6 +51,7 @@ test "each setting changes its own number" {
     set heartbeat 2s
     set deadline 3s
     set wait 4s
+    set gossip 5s
     set fade 0%
     set first-credit 0.5
     set credit-cap 6
@@ -64,6 +65,7 @@ test "each setting changes its own number" {
     heartbeat: 2s,
     deadline: 3s,
     wait: 4s,
+    gossip: 5s,
     fade: 0,
     first_credit: 0.5,
     credit_cap: 6,
@@ -85,6 +87,7 @@ table Wrong     | line: Str                    | message: Str {
   outsider      | "at 1s publish all t"        | "b doesn't subscribe to t"
   no_interval   | "at 1s publish a t every 0s" | "expected a time above zero, but found '0s'"
   too_late      | "at 61s show a"              | "this is after the run ends, at 60s"
+  past_gossip   | "set gossip -1s"             | "expected a time that isn't negative, but found '-1s'"
   full_fade     | "set fade 100%"              | "expected a share below 100%, but found '100%'"
 }
 

@@ -20,6 +20,7 @@ pub data Tuning {
   heartbeat: Period = 1s,
   deadline: Period = 500ms,  // How long a partner has to do a duty.
   wait: Period = 10s,        // How long two nodes stay apart after a dismissal or a refusal.
+  gossip: Duration = 0s,     // How long a node offers a message. Zero turns gossip off.
   fade: FadePercent = 5,     // How much of each credit and penalty goes at a heartbeat.
   first_credit: Weight = 1,
   credit_cap: Weight = 10,  // Without a cap, a long good record would pay for a long bad one.

@@ -1,0 +1,87 @@
+// What a node offers to its neighbors, and what it asks them for.
+part of node
+
+// Each of the recipients is sent the same list.
+pub data Offer { topic: Topic, ids: List<MessageId>, recipients: List<Peer> }
+
+// Returns what the node offers after a heartbeat's upkeep, for each topic that has any news.
+pub fn Node.offers(self, now: Duration) -> List<Offer> {
+  // Nothing is offered to a negative score, and no other connected subscriber is left out.
+  claim every offer in result {
+    every peer: Peer {
+      offer.recipients.has(peer) == is_told(@neighbors, peer, offer.topic)
+    }
+  }
+
+  // The node never promises a message that it doesn't have, or one that's too old.
+  claim every offer in result {
+    not offer.ids.is_empty() and every id in offer.ids { is_news(self, id, offer.topic, now) }
+  }
+
+  // It keeps no recent message back.
+  claim if is_in_time_order(@seen) {
+    every id, sighting in @seen {
+      if @topics.has(sighting.topic) and is_news(self, id, sighting.topic, now) {
+        any offer in result { offer.topic == sighting.topic and offer.ids.has(id) }
+      }
+    }
+  }
+
+  var offers = List<Offer>()
+  for topic in @topics {
+    ids = @news(topic, now)
+    if not ids.is_empty() {
+      offers.push(Offer { topic, ids, recipients: @recipients(topic) })
+    }
+  }
+
+  offers
+}
+
+// Returns the topic's recent messages, oldest first, without going through the older ones.
+fn Node.news(self, topic: Topic, now: Duration) -> List<MessageId> {
+  claim every id in result { is_news(self, id, topic, now) }
+  claim if is_in_time_order(@seen) {
+    every id, _ in @seen {
+      if is_news(self, id, topic, now) { result.has(id) }
+    }
+  }
+
+  var first = @seen.size
+  while first > 0 and now - @seen.value_at(first - 1).at < @tuning.gossip { first -= 1 }
+
+  var ids = List<MessageId>()
+  for position in first..@seen.size {
+    if @seen.value_at(position).topic == topic { ids.push(@seen.key_at(position)) }
+  }
+
+  ids
+}
+
+fn Node.recipients(self, topic: Topic) -> List<Peer> {
+  claim every peer: Peer { result.has(peer) == is_told(@neighbors, peer, topic) }
+
+  @neighbors.filter_map((peer, neighbor) => {
+    if neighbor.shares(topic) and not neighbor.reputation.is_negative() { peer } else { none }
+  })
+}
+
+spec fn is_told(neighbors: Neighbors, peer: Peer, topic: Topic) -> Bool {
+  neighbors.get(peer) is some(known)
+    and exact_score(known.reputation) >= 0
+    and known.connection is some(connection)
+    and connection.topics.has(topic)
+}
+
+spec fn is_news(node: Node, id: MessageId, topic: Topic, now: Duration) -> Bool {
+  node.seen.get(id) is some(sighting)
+    and sighting.topic == topic
+    and now - sighting.at < node.tuning.gossip
+}
+
+// This holds as long as the times that the node is told never go back.
+spec fn is_in_time_order(seen: Map<MessageId, Sighting>) -> Bool {
+  every later in 0..seen.size {
+    every earlier in 0..later { seen.value_at(earlier).at <= seen.value_at(later).at }
+  }
+}
