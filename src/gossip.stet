@@ -66,6 +66,29 @@ fn Node.recipients(self, topic: Topic) -> List<Peer> {
   })
 }
 
+// Returns the offered messages to ask for. Each request then has to be recorded as sent.
+pub fn Node.requests(self, from: Peer, offered: [MessageId]) -> List<MessageId> {
+  // Nothing is asked of a negative score.
+  claim if exact_score(@neighbors[from].reputation) < 0 { result.is_empty() }
+
+  // Anyone else is asked for just what the node lacks, unless it has a duty for that already.
+  claim if exact_score(@neighbors[from].reputation) >= 0 {
+    every id: MessageId {
+      result.has(id)
+        == (offered.has(id) and not @seen.has(id) and not @neighbors[from].duties.has(id))
+    }
+  }
+
+  sender = @neighbors[from]
+  if sender.reputation.is_negative() { return [] }
+  offered.filter(id => not @seen.has(id) and not sender.duties.has(id))
+}
+
+// Returns the copy that answers a request. A node is only asked for what it has offered.
+pub fn Node.answer(self, id: MessageId) -> Message {
+  Message { id, topic: @seen[id].topic, is_valid: true }
+}
+
 spec fn is_told(neighbors: Neighbors, peer: Peer, topic: Topic) -> Bool {
   neighbors.get(peer) is some(known)
     and exact_score(known.reputation) >= 0

@@ -7,13 +7,16 @@ pub data History {
   publications: List<Publication> = [],  // A publication's position is its MessageId.
   journal: List<Entry> = [],
   snapshots: List<Snapshot> = [],
+  offers: Size = 0,  // Offers and requests count as they're made, even if they're then lost.
+  requests: Size = 0,
 }
 
 // The audience is every subscriber but the publisher.
 pub data Publication { at: Duration, topic: Topic, audience: Map<Peer, Listener> }
 
 // The role is the one it had when the message was published. The delay is none if that never came.
-pub data Listener { role: Role, delay: Duration? = none }
+// It was fetched if its first valid copy was the answer to a request.
+pub data Listener { role: Role, delay: Duration? = none, was_fetched: Bool = false }
 
 pub type Role = honest | lazy | slow | faulty | offline
 

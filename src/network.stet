@@ -9,10 +9,12 @@ import ./node { Dismissal, Message, Node, has_left }
 import ./script { Behavior, Script, Step }
 
 type Packet =
-  | message(Message)
+  | message(message: Message, is_answer: Bool)
   | receipt(MessageId)
   | invitation(Topic)
   | rejection(Topic)  // a dismissal, or the refusal of an invitation
+  | offer(Frozen<List<MessageId>>)
+  | request(MessageId)
 
 type Event =
   | step(index: Int)
@@ -62,7 +64,7 @@ type Network {
   // Nothing that's been noted for the report is changed or lost.
   claim every method except [host] { (old @history.journal).is_prefix_of(@history.journal) }
 
-// Steps and heartbeats stop at the end of the run, but packets on their way still arrive.
+// Steps and heartbeats stop at the end of the run, but packets still arrive and are answered.
 pub fn run(script: Script, seed: Int) -> History {
   // A heartbeat anywhere else could dismiss a partner without that being noted.
   claim never uses Node.heartbeat except [Network.beat]
@@ -186,8 +188,10 @@ fn Network.behave(edit self, peer: Peer, behavior: Behavior) {
     edit outgoing = host.held[position]
     if outgoing.leaves_at <= latest { break }
     outgoing.leaves_at = latest
-    if outgoing.packet is :message(message) {
-      host.node.record_hastened(outgoing.to, message.id, latest)
+    match outgoing.packet {
+      :message(message, _) => host.node.record_hastened(outgoing.to, message.id, latest)
+      :request(id) => host.node.record_hastened(outgoing.to, id, latest)
+      :receipt(_) | :invitation(_) | :rejection(_) | :offer(_) => {}
     }
   }
 
@@ -311,7 +315,17 @@ fn Network.beat(edit self, peer: Peer) {
     }
   }
 
+  @send_offers(peer)
   @schedule_again(:heartbeat(peer), @script.tuning.heartbeat, @script.length)
+}
+
+fn Network.send_offers(edit self, peer: Peer) {
+  offers = @host(peer).node.offers(@now)
+  for offer in offers {
+    ids = Frozen.of(offer.ids)
+    @history.offers += offer.recipients.size
+    for recipient in offer.recipients { @send(peer, recipient, :offer(ids)) }
+  }
 }
 
 spec fn is_noted(journal: [Entry], at: Duration, dismisser: Peer, dismissal: Dismissal) -> Bool {
@@ -322,12 +336,14 @@ spec fn is_noted(journal: [Entry], at: Duration, dismisser: Peer, dismissal: Dis
 
 fn Network.receive(edit self, from: Peer, to: Peer, packet: Packet) {
   // Rubbish is neither delivered nor passed on.
-  claim if packet is :message(message) and not message.is_valid {
+  claim if packet is :message(message, _) and not message.is_valid {
     identical(@history, old @history) and identical(@queue, old @queue)
   }
 
   match packet {
-    :message(message) => @receive_message(from, to, message)
+    :message(message, is_answer) => @receive_message(from, to, message, is_answer)
+    :offer(ids) => @receive_offer(from, to, ids.value)
+    :request(id) => @receive_request(from, to, id)
     :receipt(id) => @host(to).node.receive_receipt(from, id, @now)
     :rejection(topic) => @host(to).node.receive_rejection(from, topic, @now)
     :invitation(topic) => match @host(to).node.receive_invitation(from, topic, @now) {
@@ -341,18 +357,36 @@ fn Network.receive(edit self, from: Peer, to: Peer, packet: Packet) {
   }
 }
 
-fn Network.receive_message(edit self, from: Peer, to: Peer, message: Message) {
+fn Network.receive_message(edit self, from: Peer, to: Peer, message: Message, is_answer: Bool) {
   match @host(to).node.receive_message(from, message, @now) {
     :rubbish | :duplicate(false) => {}
     :duplicate(true) => @send_receipt(to, from, message.id)
     :first(partners) => {
       edit publication = @history.publications[Int(message.id)]
-      publication.audience[to].delay = @now - publication.at
+      edit listener = publication.audience[to]
+      listener.delay = @now - publication.at
+      listener.was_fetched = is_answer
       @send_receipt(to, from, message.id)
       for partner in partners {
         if not @shirks(to) { @send_copy(to, partner, message) }
       }
     }
+  }
+}
+
+fn Network.receive_offer(edit self, from: Peer, to: Peer, offered: [MessageId]) {
+  wanted = @host(to).node.requests(from, offered)
+  @history.requests += wanted.size
+  for id in wanted {
+    @send(to, from, :request(id))
+    @open_duty(to, from, id)
+  }
+}
+
+fn Network.receive_request(edit self, from: Peer, to: Peer, id: MessageId) {
+  is_publisher = not @history.publications[Int(id)].audience.has(to)
+  if is_publisher or not @shirks(to) {
+    @send_copy(to, from, @host(to).node.answer(id), is_answer: true)
   }
 }
 
@@ -364,15 +398,20 @@ fn Network.send_receipt(edit self, from: Peer, to: Peer, id: MessageId) {
   if not @shirks(from) { @send(from, to, :receipt(id)) }
 }
 
-fn Network.send_copy(edit self, from: Peer, to: Peer, message: Message) {
+fn Network.send_copy(edit self, from: Peer, to: Peer, message: Message, is_answer: Bool = false) {
   if @host(from).behavior is :faulty(percent) and @rng.below(100) < percent {
-    @send(from, to, :message(Message { ..message, is_valid: false }))
+    @send(from, to, :message(Message { ..message, is_valid: false }, is_answer))
     return
   }
 
-  @send(from, to, :message(message))
+  @send(from, to, :message(message, is_answer))
+  @open_duty(from, to, message.id)
+}
+
+// The node has just sent a good copy or a request.
+fn Network.open_duty(edit self, from: Peer, to: Peer, id: MessageId) {
   edit sender = @host(from)
-  sender.node.record_sent(to, message.id, sender.departure(@now))
+  sender.node.record_sent(to, id, sender.departure(@now))
 }
 
 fn Network.send(edit self, from: Peer, to: Peer, packet: Packet) {

@@ -551,6 +551,140 @@ test "a former partner that's refused before the heartbeat is still dismissed" {
   expect dismissals(history) == [(3s, 0, 1, node.Reason.invalid_messages)]
 }
 
+// With no meshes, every message has to be fetched. One that ann publishes by 2s is offered then,
+// and bob asks for it at 2.02s.
+const meshless = """
+  {pair}
+  set mesh-size 0
+  set mesh-max 0
+  set mesh-own 0
+  set gossip 1.5s
+  """
+
+fn fetched(publication: Publication) -> List<Bool> {
+  publication.audience.map((_, listener) => listener.was_fetched)
+}
+
+test "a message is fetched even after the run ends, and earns its credit" {
+  var network = Network(script.parse("{meshless}\nat 2s publish ann news\nrun 2s"), 1)
+  while network.advance() {}
+
+  expect delays(network.history.publications[0]) == [60ms]
+  expect (network.history.offers, network.history.requests) == (1, 1)
+  expect network.host(Peer(1)).node.neighbors[Peer(0)].reputation.credit == 1
+  expect network.hosts.all(host => host.node.neighbors.all((_, one) => one.duties.is_empty()))
+}
+
+test "a fetched message is passed on to partners, who haven't fetched it" {
+  // The mesh of bob is full with cat by the time that ann is back.
+  history = played("""
+    nodes ann,bob,cat
+    topic news all
+    link ann bob 20ms
+    link bob cat 30ms
+    set mesh-size 1
+    set mesh-max 1
+    set mesh-own 1
+    set gossip 1.5s
+    at 0s disconnect ann
+    at 1s reconnect ann
+    at 2s publish ann news
+    """)
+  expect delays(history.publications[0]) == [60ms, 90ms]
+  expect fetched(history.publications[0]) == [true, false]
+}
+
+test "a request is answered whatever the message's age or the asker's score" {
+  // The request leaves at 5.02s, long after bob has missed the duty for a request from ann.
+  history = played("""
+    {meshless}
+    at 1s publish bob news
+    at 1.51s slow bob 3s
+    at 2s publish ann news
+    at 5s show ann
+    """)
+  expect history.snapshots[0].neighbors[Peer(1)].reputation.is_negative()
+  expect delays(history.publications[1]) == [3.06s]
+}
+
+test "an answer opens a duty for the asker" {
+  history = played("{meshless}\nat 1s lazy bob\nat 2s publish ann news\nat 2.9s show ann")
+  expect history.snapshots[0].neighbors[Peer(1)].duties.values() == [2.54s]
+}
+
+test "a request's deadline counts from when it really leaves" {
+  (step, deadline) =
+    each(("", 1h + 2.52s), ("at 2.1s honest bob", 2.6s), ("at 2.1s slow bob 1s", 3.6s))
+  history = played("""
+    {meshless}
+    at 1s faulty ann
+    at 1s slow bob 1h
+    at 2s publish ann news
+    {step}
+    at 2.2s show bob
+    """)
+  expect history.snapshots[0].neighbors[Peer(0)].duties.values() == [deadline]
+}
+
+test "an answer that leaves sooner doesn't move the deadline of an earlier copy" {
+  // The first copy is lost with the link. The answer to bob's request is held from 3.04s.
+  history = played("""
+    {pair}
+    set gossip 3s
+    set deadline 5s
+    at 2s publish ann news
+    at 2.01s disconnect bob
+    at 2.01s reconnect bob
+    at 3.03s slow ann 1h
+    at 3.1s honest ann
+    at 3.11s show ann
+    """)
+  expect delays(history.publications[0]) == [1.12s]
+  expect history.snapshots[0].neighbors[Peer(1)].duties.values() == [7s]
+}
+
+test "a request's duty follows the rules on disconnecting" {
+  // The faulty ann's answer is due at 2.52s, unless bob holds his request.
+  (steps, missed) = each(
+    ("at 2.021s disconnect ann", 2),
+    ("at 2.52s disconnect bob", 0),
+    ("at 2.520001s disconnect bob", 2),
+    ("at 1s slow bob 100ms\nat 2.12s disconnect ann", 0),
+    ("at 1s slow bob 100ms\nat 2.120001s disconnect ann", 2),
+  )
+  history =
+    played("{meshless}\nat 1s faulty ann\nat 2s publish ann news\n{steps}\nat 3.6s show bob")
+  expect history.snapshots[0].neighbors[Peer(0)].reputation.missed.units == missed * 100
+  expect history.requests == 1
+}
+
+test "an offer counts even if it's lost" {
+  history = played("{meshless}\nat 2s publish ann news\nat 2.01s disconnect bob")
+  expect (history.offers, history.requests) == (1, 0)
+}
+
+test "a lazy node drops its share of the answers, and a faulty one spoils its share" {
+  // At 30s, b fetches 2,000 messages from c. At 40s, it offers them to a.
+  (behavior, percent) = (each("lazy", "faulty"), each(0, 10, 50, 100))
+  history = played("""
+    nodes c,b,a
+    topic news all
+    link b a,c 10ms
+    set mesh-size 0
+    set mesh-own 0
+    set heartbeat 30s
+    set gossip 30s
+    at 1s publish c news every 1ms until 2.999s
+    at 35s {behavior} b {percent}%
+    at 45s show a
+    run 45s
+    """)
+  lost = history.publications.count(one => delays(one)[1] is none)
+  record = history.snapshots[0].neighbors[Peer(1)]
+  expect is_about(lost, percent) and record.duties.size == lost
+  expect record.reputation.invalid.units == if behavior == "faulty" { lost * 2000 } else { 0 }
+}
+
 fn flapping(name: Str) -> Text {
   List
     .filled_by(140, n => "at {n + 4}.2s disconnect {name}\nat {n + 4}.7s reconnect {name}")

@@ -193,7 +193,7 @@ pub fn Node.connect(edit self, peer: Peer, take connection: Connection) {
   @neighbors.get_or_insert(peer, Neighbor()).connect(connection)
 }
 
-// Copies that were due to leave now or later are dropped with the link.
+// Copies and requests that were due to leave now or later are dropped with the link.
 pub fn Node.disconnect(edit self, peer: Peer, now: Duration) {
   claim @neighbors[peer].connection is none and @neighbors[peer].partner_since.is_empty()
   claim changes_only_record(old @neighbors, @neighbors, peer)
@@ -210,7 +210,7 @@ pub fn Node.disconnect(edit self, peer: Peer, now: Duration) {
       }
   }
 
-  // The neighbor still owes an answer for each copy that has left, and for no other.
+  // The neighbor still owes an answer for each copy or request that has left, and for no other.
   claim every id: MessageId {
     deadline = (old @neighbors)[peer].duties.get(id)
     @neighbors[peer].duties.get(id)
@@ -226,7 +226,7 @@ pub fn Node.disconnect(edit self, peer: Peer, now: Duration) {
   neighbor.withdraw_duties(now + @tuning.deadline)
 }
 
-// Whether the copy behind a duty left before now. record_sent counts a deadline from its leaving.
+// Whether the packet that opened a duty left before now. A deadline counts from that leaving.
 pub spec fn has_left(deadline: Duration, now: Duration, tuning: Tuning) -> Bool {
   deadline < now + tuning.deadline
 }
@@ -344,6 +344,7 @@ pub fn Node.receive_message(edit self, from: Peer, message: Message, now: Durati
   sender.answer_duty(message.id, now)
   if @seen.get(message.id) is some(sighting) {
     // Whoever was a partner when the message came has been sent a copy or a receipt already.
+    // That left after any request, so it also meets the duty for the answer to one.
     was_partner = sender.partner_since.get(message.topic) is some(since) and since < sighting.at
     return :duplicate(not was_partner)
   }
@@ -367,9 +368,9 @@ spec fn is_scored(
     and after.credit.units == if reception is :first(_) { rewarded } else { before.credit.units }
 }
 
-// A good copy of the message leaves for the partner at the given time, so the partner now owes a
-// copy or a receipt. This is a step of its own so that a node which drops, damages or delays its
-// copies doesn't blame its partners for that.
+// A good copy of the message, or a request for it, leaves for the neighbor at the given time, so
+// the neighbor now owes a copy or a receipt. This is a step of its own so that a node which drops,
+// damages or delays its packets doesn't blame its neighbors for that.
 pub fn Node.record_sent(edit self, to: Peer, id: MessageId, leaves_at: Duration) {
   claim changes_only_record(old @neighbors, @neighbors, to)
   claim @neighbors[to].reputation == (old @neighbors)[to].reputation

@@ -282,6 +282,17 @@ test "an offer goes to partners and those who wait, but not to a negative score 
   expect node.offers(1s).map(offer => offer.recipients) == [[Peer(0), Peer(1), Peer(5)]]
 }
 
+test "a node asks for what it lacks, unless the neighbor owes that or has a negative score" {
+  var node = gossiper(3)
+  offered = [MessageId(5), MessageId(6), MessageId(7), MessageId(4)]
+  _ = node.receive_message(Peer(1), valid(5), 0s)
+  _ = node.receive_message(Peer(2), rubbish(7), 0s)
+  node.record_sent(Peer(0), MessageId(6), 0s)
+  expect node.requests(Peer(0), offered) == [MessageId(7), MessageId(4)]
+  expect node.requests(Peer(1), offered) == [MessageId(6), MessageId(7), MessageId(4)]
+  expect node.requests(Peer(2), offered) == []
+}
+
 type Deed = invite | reject | answer | repeat | spoil | reconnect
 
 // This takes well under a second, and minutes if the node goes through its neighbors each time.
