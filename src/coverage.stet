@@ -3,11 +3,12 @@ import ./history { Listener, Publication, Role }
 import ./ids { Topic }
 
 // It has one delay for each delivery that was made.
-pub data Tally { expected: Size = 0, delays: List<Duration> = [] }
+pub data Tally { expected: Size = 0, delays: List<Duration> = [], fetched: Size = 0 }
 
 fn Tally.add(edit self, listener: Listener) {
   @expected += 1
   if listener.delay is some(delay) { @delays.push(delay) }
+  if listener.was_fetched { @fetched += 1 }
 }
 
 // Returns the coverage in whole parts of `scale`, or none if nobody was expected to get anything.

@@ -10,17 +10,16 @@ import ./script { Script }
 
 const timeline_rows = 20
 const bar_width = 40
+const fetched_column = 4  // Coverage only has it when gossip is on.
 
 pub fn write(script: Script, history: History, lists_invitations: Bool) -> Text {
   nodes = script.nodes.size.with_noun("node", "nodes")
   messages = history.publications.size.with_noun("message", "messages")
-  var sections: List<Text> = [
-    "{nodes}, {messages}, {script.length}\n",
-    coverage_table(script, history),
-    timeline(script, history),
-    dismissals(script, history.journal),
-  ]
-
+  var sections: List<Text> = ["{nodes}, {messages}, {script.length}\n"]
+  sections.push(coverage_table(script, history))
+  if script.tuning.has_gossip() { sections.push(gossip_totals(history)) }
+  sections.push(timeline(script, history))
+  sections.push(dismissals(script, history.journal))
   if lists_invitations { sections.push(invitations(script, history.journal)) }
   for snapshot in history.snapshots { sections.push(neighbor_table(script, snapshot)) }
   sections.join("\n")
@@ -37,7 +36,7 @@ fn section(title: Str, layout: Str, rows: [List<Text>]) -> Text {
 fn coverage_table(script: Script, history: History) -> Text {
   tallies = coverage.by_topic_and_role(history.publications)
   var rows: List<List<Text>> = [
-    ["topic", "receivers", "delivered", "coverage", "median", "slowest"],
+    ["topic", "receivers", "delivered", "coverage", "fetched", "median", "slowest"],
   ]
   for position in 0..script.topics.size {
     topic = Topic(position)
@@ -48,13 +47,22 @@ fn coverage_table(script: Script, history: History) -> Text {
         role.name,
         "{tally.delays.size}/{tally.expected}",
         percentage(tally),
+        "{tally.fetched}",
         tally.median_delay().map(seconds) else "-",
         tally.delays.max().map(seconds) else "-",
       ])
     }
   }
 
+  if script.tuning.has_gossip() { return section("Coverage", "llrrrrr", rows) }
+  for edit row in rows { _ = row.remove(fetched_column) }
   section("Coverage", "llrrrr", rows)
+}
+
+fn gossip_totals(history: History) -> Text {
+  offers = history.offers.with_noun("offer", "offers")
+  requests = history.requests.with_noun("request", "requests")
+  "Gossip: {offers}, {requests}\n"
 }
 
 fn timeline(script: Script, history: History) -> Text {

@@ -145,6 +145,13 @@ test "coverage has a row for each topic and role, and its timeline counts only h
   ]
 }
 
+test "with gossip on, its totals follow the coverage, even if there's none" {
+  plan = script.parse("set gossip 1us")
+  expect write(plan, History { offers: 1204, requests: 1 }, false)
+    .contains("\n\nCoverage: none\n\nGossip: 1,204 offers, 1 request\n\nCoverage of")
+  expect write(plan, History { offers: 1 }, false).contains("\nGossip: 1 offer, 0 requests\n")
+}
+
 test "an invitation or a refusal is listed with its topic" {
   invitation = Invitation { peer: Peer(2), topic: Topic(1), score: 1.5 }
   report = written(History {

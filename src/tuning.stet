@@ -27,3 +27,5 @@ pub data Tuning {
   missed_penalty: Weight = 2,
   invalid_penalty: Weight = 20,
 }
+
+pub fn Tuning.has_gossip(self) -> Bool { @gossip > 0s }
