@@ -293,7 +293,7 @@ test "a node asks for what it lacks, unless the neighbor owes that or has a nega
   expect node.requests(Peer(2), offered) == []
 }
 
-type Deed = invite | reject | answer | repeat | spoil | reconnect
+type Deed = invite | reject | answer | repeat | spoil | offer | request | reconnect
 
 // This takes well under a second, and minutes if the node goes through its neighbors each time.
 test "what one neighbor does costs no more for there being many others" {
@@ -309,6 +309,8 @@ test "what one neighbor does costs no more for there being many others" {
         :answer => node.receive_receipt(peer, MessageId(7), 1s)
         :repeat => _ = node.receive_message(peer, valid(7), 1s)
         :spoil => _ = node.receive_message(peer, rubbish(7), 1s)
+        :offer => _ = node.requests(peer, [MessageId(7), MessageId(8)])
+        :request => node.record_sent(peer, node.answer(MessageId(7)).id, 1s)
         :reconnect => {
           node.disconnect(peer, 1s)
           node.connect(peer, subscriber(false))
@@ -361,6 +363,13 @@ fn Known.answer(edit self, id: Int, now: Duration) {
   @owed.retain(((owed, deadline)) => owed != id or now > deadline)
 }
 
+// A further copy or request doesn't move the deadline of an open duty.
+fn Known.owe(edit self, id: Int, now: Duration) {
+  if not @owes(id) { @owed.push((id, now + 500ms)) }
+}
+
+fn Known.owes(self, id: Int) -> Bool { @owed.any(duty => duty.0 == id) }
+
 type Who = Int where 0 <= it <= 4
 type Which = Int where 0 <= it <= 1
 
@@ -373,6 +382,8 @@ type Move =
   | reject(Who, Which)
   | message(Who, Who, Bool)
   | receipt(Who, Who)
+  | offer(Who, List<Who>)
+  | request(Who, Who)
 
 // A better score may only lose to the one dialed partner that the model's settings keep a place
 // for.
@@ -436,13 +447,37 @@ fn follow_upkeep(edit model: List<Known>, upkeep: Upkeep, topic: Int, now: Durat
   }
 }
 
+// `seen` has each message's id and when it came. An id's last bit is its topic.
+fn expected_offers(model: [Known], seen: Map<Int, Duration>, since: Duration) -> List<Offer> {
+  numbers = [0, 1, 2, 3, 4].filter(number => model[number].is_up and model[number].score() >= 0)
+  [0, 1].filter_map(topic => {
+    ids = seen.keys().filter(id => id % 2 == topic and seen[id] > since).sorted_by(id => seen[id])
+    if ids.is_empty() { return none }
+    Offer {
+      topic: Topic(topic),
+      ids: ids.map(id => MessageId(id)),
+      recipients: numbers.map(number => Peer(number)),
+    }
+  })
+}
+
 test "a node agrees with a plain model" (moves: List<Move>, seed: u8) {
-  tuning = Tuning { mesh_size: 2, mesh_max: 3, mesh_own: 1, wait: 2s, fade: 60, credit_cap: 2.5 }
+  gossip = each(0s, 1.5s)
+  tuning = Tuning {
+    mesh_size: 2,
+    mesh_max: 3,
+    mesh_own: 1,
+    wait: 2s,
+    gossip,
+    fade: 60,
+    credit_cap: 2.5,
+  }
+
   var node = Node(tuning, Set.of([news, sport]), random.new(seed))
   var model = List.filled_by(5, number => Known { is_dialed: number < 2 })
   for number, known in model { node.connect(Peer(number), subscriber(known.is_dialed)) }
 
-  var now = 0s, seen = List<Int>()
+  var now = 0s, seen = Map<Int, Duration>()
   for move in moves {
     now += 250ms
     match move {
@@ -457,6 +492,7 @@ test "a node agrees with a plain model" (moves: List<Move>, seed: u8) {
 
         upkeep = node.heartbeat(now)
         for topic in 0..2 { follow_upkeep(edit model, upkeep, topic, now) }
+        expect node.offers(now) == expected_offers(model, seen, now - gossip)
       }
       :drop_out => {
         for number, edit known in model {
@@ -489,18 +525,35 @@ test "a node agrees with a plain model" (moves: List<Move>, seed: u8) {
         node.receive_receipt(Peer(who), MessageId(id), now)
         model[who].answer(id, now)
       }
+      :offer(who, listed) => {
+        ids = Set.of(listed.map(id => Int(id))).keys()
+        wanted = ids.filter(id => {
+          model[who].score() >= 0 and not seen.has(id) and not model[who].owes(id)
+        })
+
+        expect node.requests(Peer(who), ids.map(id => MessageId(id))).map(id => Int(id)) == wanted
+        for id in wanted {
+          node.record_sent(Peer(who), MessageId(id), now)
+          model[who].owe(id, now)
+        }
+      }
+      :request(who, id) => if seen.has(id) {
+        expect node.answer(MessageId(id)) == Message { ..valid(id), topic: Topic(id % 2) }
+        node.record_sent(Peer(who), MessageId(id), now)
+        model[who].owe(id, now)
+      }
       :message(who, id, is_valid) => {
         message = Message { id: MessageId(id), topic: Topic(id % 2), is_valid }
         reception = node.receive_message(Peer(who), message, now)
         if is_valid { model[who].answer(id, now) } else { model[who].invalid += 2000 }
         if is_valid and not seen.has(id) {
-          seen.push(id)
+          seen[id] = now
           model[who].credit = min(model[who].credit + 100, 250)
           others = [0, 1, 2, 3, 4].filter(other => other != who and model[other].meshes[id % 2])
           expect reception == :first(others.map(other => Peer(other)))
           for other in others {
             node.record_sent(Peer(other), message.id, now)
-            model[other].owed.push((id, now + 500ms))
+            model[other].owe(id, now)
           }
         } else {
           expect if is_valid { reception is :duplicate(_) } else { reception is :rubbish }
@@ -511,6 +564,7 @@ test "a node agrees with a plain model" (moves: List<Move>, seed: u8) {
     for number, known in model {
       neighbor = node.neighbors[Peer(number)]
       expect neighbor.reputation.score().units == known.score()
+      expect neighbor.duties == Map.of(known.owed, duty => (MessageId(duty.0), duty.1))
       for topic in 0..2 {
         expect neighbor.is_partner(Topic(topic)) == known.meshes[topic]
         expect (neighbor.waits_until.get(Topic(topic)) else 0s) == known.waits[topic]
