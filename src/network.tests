@@ -511,6 +511,7 @@ test "whenever a partner leaves and comes back, it gets the dismissal that it ha
     {pair}
     set heartbeat {100ms * (plan.heartbeat + 1)}
     set deadline {100ms * (plan.deadline + 1)}
+    set gossip {each(0s, 3s)}
     at 4s {if plan.is_faulty { "faulty" } else { "lazy" }} bob
     at {deed_at} publish {if plan.is_faulty { "bob" } else { "ann" }} news
     run 20s
@@ -724,6 +725,7 @@ type Culprit = Int where 0 <= it <= 4
 type Second = Int where 0 <= it <= 9
 type Mischief = lazy | half_lazy | slow | very_slow | faulty | half_faulty | honest | flap | leave
 
+// A test that calls this runs once with gossip off, and once with it on.
 fn mischief_script(plot: [(Second, Culprit, Mischief)]) -> Text {
   var text = """
     nodes n0..n9
@@ -735,6 +737,7 @@ fn mischief_script(plot: [(Second, Culprit, Mischief)]) -> Text {
     set mesh-own 1
     set wait 2s
     set fade 60%
+    set gossip {each(0s, 2.5s)}
     at 0s publish n0,n9 news every 700ms
     at 0s publish n5 sport every 1s
     run 12s
@@ -958,5 +961,101 @@ test "whatever peers do, packets on a link arrive in the order that they were se
     }
 
     _ = network.advance()
+  }
+}
+
+// Returns the packets that are held or on their way, and were sent after the given place in the
+// order of events. Each comes with its sender and its receiver.
+fn Network.sent_after(self, order: Int) -> List<(Peer, Peer, Packet)> {
+  var packets = List<(Peer, Peer, Packet)>()
+  for one in @queue.unordered() {
+    if one.order > order and one.event is :arrival(from, to, _, packet) {
+      packets.push((from, to, packet))
+    }
+  }
+
+  for number, host in @hosts {
+    for one in host.held {
+      if one.order > order { packets.push((Peer(number), one.to, one.packet)) }
+    }
+  }
+
+  packets
+}
+
+test "whatever peers do, no offer or request goes to a negative score, and each is counted" (
+  setup: Setup,
+  plot: List<(Second, Culprit, Mischief)>,
+  seed: u8,
+) {
+  var network = Network(script.parse(setup_script(setup, plot)), seed)
+  var offers = 0, requests = 0
+  loop {
+    order = network.next_order()
+    if not network.advance() { break }
+    for (from, to, packet) in network.sent_after(order) {
+      if packet is not :offer(_) | :request(_) { continue }
+      record = network.host(from).node.neighbors[to]
+      expect record.reputation.score() >= 0 and record.connection is not none
+      if packet is :offer(_) { offers += 1 } else { requests += 1 }
+    }
+  }
+
+  expect (network.history.offers, network.history.requests) == (offers, requests)
+  expect (offers > 0) == network.script.tuning.has_gossip()
+}
+
+type Member = Int where 0 <= it <= 7
+
+// Honest nodes, in which n0 publishes. The longest round trip only just fits in the deadline, and
+// a message is offered for only just longer than a heartbeat.
+data Commons {
+  links: List<(Member, Member, Few)>,
+  outsiders: (Member, Member),
+  own: Few,
+  others: Few,
+  heartbeat: Tenths,
+  published_at: Tenths,
+}
+
+test "among honest nodes, gossip reaches just those who are linked through subscribers" (
+  plan: Commons,
+  seed: u8,
+) {
+  subscribers = [0, 1, 2, 3, 4, 5, 6, 7].filter(number => {
+    number == 0 or (number != plan.outsiders.0 and number != plan.outsiders.1)
+  })
+
+  heartbeat = 100ms * (plan.heartbeat + 1)
+  text = """
+    nodes n0..n7
+    topic news {subscribers.map(number => "n{number}").join(",")}
+    topic sport all
+    {plan.links.map(link => "link n{link.0} n{link.1} {100ms * link.2}").join("\n")}
+    set mesh-own {plan.own}
+    set mesh-size {plan.own + plan.others}
+    set mesh-max {plan.own + plan.others}
+    set deadline 400ms
+    set wait 1s
+    set heartbeat {heartbeat}
+    set gossip {heartbeat + 1us}
+    at {100ms * plan.published_at} publish n0 news
+    at {100ms * plan.published_at} publish n7 sport
+    run {3s + (heartbeat + 600ms) * 7}
+    """
+
+  var linked = Set.of([0])
+  for _ in subscribers {
+    for (a, b, _) in plan.links {
+      if subscribers.has(a) and subscribers.has(b) and (linked.has(a) or linked.has(b)) {
+        linked.extend([Int(a), Int(b)])
+      }
+    }
+  }
+
+  history = played(text, seed)
+  expect dismissals(history).all(one => one.3 == :surplus)
+  for peer, listener in history.publications[0].audience {
+    expect (listener.delay is not none) == linked.has(Int(peer))
   }
 }
