@@ -241,6 +241,7 @@ fn Node.fill(edit self, topic: Topic, now: Duration) -> List<Invitation> {
   claim every invitation in result { was_fair(invitation, old @neighbors, now) }
   claim is_filled(old @neighbors, @neighbors, topic, now, @tuning)
   claim lists_joiners(result, old @neighbors, @neighbors, topic)
+  claim keeps_judging(old @neighbors, @neighbors, topic)
 
   partners = @partners(topic)
   places = max(@tuning.mesh_size - partners.size, 0)
@@ -353,7 +354,8 @@ fn Node.trim(edit self, topic: Topic, now: Duration) -> List<Dismissal> {
 
   claim result.is_empty() or partner_count(@neighbors, topic) + result.size > @tuning.mesh_max
   claim every peer, before in old @neighbors {
-    before.is_partner(topic) or identical(@neighbors[peer], before)
+    (before.is_partner(topic) and not @neighbors[peer].is_partner(topic))
+      or identical(@neighbors[peer], before)
   }
 
   partners = @partners(topic)

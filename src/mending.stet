@@ -170,7 +170,7 @@ pub proof fn mended_in_steps(
 }
 
 // Whoever is still judged after the first step has a good score, and stays judged unless it's
-// invited.
+// trimmed.
 pub proof fn judged_in_steps(
   start: Neighbors,
   culled: Neighbors,
@@ -189,7 +189,11 @@ pub proof fn judged_in_steps(
       or (filled[peer].is_partner(topic) and not before.reputation.is_negative())
   }
 
-  require every peer, before in filled { before.is_partner(topic) or identical(end[peer], before) }
+  require keeps_judging(culled, filled, topic)
+  require every peer, before in filled {
+    (before.is_partner(topic) and not end[peer].is_partner(topic)) or identical(end[peer], before)
+  }
+
   require lists_leavers(spares, filled, end, topic)
   claim every _, one in end { not (one.is_judged(topic) and one.reputation.is_negative()) }
   claim lets_none_off(culprits + spares, start, end, topic, now)
