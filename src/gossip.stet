@@ -27,15 +27,10 @@ pub fn Node.offers(self, now: Duration) -> List<Offer> {
     }
   }
 
-  var offers = List<Offer>()
-  for topic in @topics {
+  @topics.filter_map(topic => {
     ids = @news(topic, now)
-    if not ids.is_empty() {
-      offers.push(Offer { topic, ids, recipients: @recipients(topic) })
-    }
-  }
-
-  offers
+    if ids.is_empty() { none } else { Offer { topic, ids, recipients: @recipients(topic) } }
+  })
 }
 
 // Returns the topic's recent messages, oldest first, without going through the older ones.

@@ -6,6 +6,7 @@ import ./links { Link }
 import ./mesh { is_owed_only_overdue }
 import ./neighbor { Connection, keeps_waits }
 import ./node { Dismissal, Message, Node, has_left }
+import ./reputation { exact_score }
 import ./script { Behavior, Script, Step }
 
 type Packet =
@@ -415,6 +416,9 @@ fn Network.open_duty(edit self, from: Peer, to: Peer, id: MessageId) {
 }
 
 fn Network.send(edit self, from: Peer, to: Peer, packet: Packet) {
+  // No offer or request is made to a neighbor whose score is negative.
+  proved require if packet is :offer(_) | :request(_) { is_trusted(@hosts, from, to) }
+
   leaves_at = @host(from).departure(@now)
   outgoing = Outgoing { to, session: @session(from, to), packet, order: @next_order(), leaves_at }
   if leaves_at == @now {
@@ -425,6 +429,12 @@ fn Network.send(edit self, from: Peer, to: Peer, packet: Packet) {
   // Packets that leave together share one departure.
   if @host(from).held.last()?.leaves_at != leaves_at { @schedule(leaves_at, :departure(from)) }
   @host(from).held.push_back(outgoing)
+}
+
+spec fn is_trusted(hosts: [Host], judge: Peer, peer: Peer) -> Bool {
+  hosts.get(Int(judge)) is some(host)
+    and host.node.neighbors.get(peer) is some(known)
+    and exact_score(known.reputation) >= 0
 }
 
 fn Network.release(edit self, peer: Peer) {
