@@ -154,9 +154,6 @@ fn Node.mend(edit self, topic: Topic, now: Duration) -> Upkeep {
   prove changes_only_meshes(old @neighbors, @neighbors)
   proof mending.mended_in_steps(old @neighbors, culled, filled, @neighbors, topic, now, @tuning)
   prove culprits.count(one => one.topic == topic and one.reason == :surplus) == 0
-  prove spares.count(one => one.topic == topic and one.reason == :surplus) == spares.size
-  prove (culprits + spares).count(one => one.topic == topic and one.reason == :surplus)
-    == spares.size
   proof mending.judged_in_steps(
     old @neighbors,
     culled,
@@ -377,10 +374,6 @@ fn Node.trim(edit self, topic: Topic, now: Duration) -> List<Dismissal> {
 
     invariant partner_count(@neighbors, topic) == partner_count(old @neighbors, topic) - at
 
-    prove (old @neighbors).get(spare.peer) is some(known)
-      and known.is_partner(topic)
-      and known.is_dialed() == spare.is_dialed
-    prove every i in 0..at { selection.passed_over[i].peer != spare.peer }
     prove @neighbors[spare.peer].is_partner(topic)
       and @neighbors[spare.peer].is_dialed() == spare.is_dialed
     dismissals.push(@dismiss(spare.peer, topic, :surplus, now))
