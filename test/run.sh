@@ -34,6 +34,14 @@ expect_line out '^bob +-2.58 .* out of news until 16.666s$'
 expect_line out '^17.353s +cat +refused +bob +news +negative score$'
 expect_line out '^ 30s +100.0%'
 
+# README.md shows these.
+expect_exit 0 "$PROGRAM" "$examples/hub.mesh"
+expect_line out '^news +honest +100/100 +100.0% +40 +0.020s +0.060s$'
+expect_line out '^Gossip: 240 offers, 40 requests$'
+grep -v '^set gossip' "$examples/hub.mesh" > quiet.mesh
+expect_exit 0 "$PROGRAM" quiet.mesh
+expect_line out '^news +honest +60/100 +60.0% +0.020s +0.020s$'
+
 printf 'nodes a\nnodes \377\n' > wrong.mesh
 expect_exit 1 "$PROGRAM" wrong.mesh
 expect_line err 'line 2: expected a name'
