@@ -33,8 +33,7 @@ These hold with gossip on or off.
 - A duty is met by a copy or a receipt. A forged receipt would meet it too, but no scripted peer forges one.
 - A neighbor has one score across topics, so rubbish on one costs it every mesh. Waits are for each topic.
 - With gossip off, messages travel only along meshes, and one that's missed isn't fetched later.
-- A neighbor has at most one open duty for each message, and a further copy or request doesn't move its
-  deadline. An overdue duty is open until a heartbeat charges it.
+- An overdue duty is open until a heartbeat charges it, so its neighbor isn't asked for that message meanwhile.
 - A score counts when an offer or a request is made. One that a slow node holds still leaves if the
   neighbor's score has turned negative meanwhile.
 - Offers go out topic by topic, in the order that the topics were declared and the links were made.
