@@ -26,8 +26,7 @@ pub type Node {
   pub readonly tuning: Tuning,
   pub readonly topics: Set<Topic>,
   pub readonly neighbors: Map<Peer, Neighbor> = Map(),  // including those that have disconnected
-  // the valid messages, in the order they came
-  pub readonly seen: Map<MessageId, Sighting> = Map(),
+  pub readonly seen: Map<MessageId, Sighting> = Map(),  // valid messages, oldest first
   mesh_sizes: Map<Topic, Int> = Map(),  // saves counting the partners at every invitation
   rng: random.Rng,
 }
@@ -285,7 +284,7 @@ fn as_candidate(peer: Peer, neighbor: Neighbor) -> Candidate {
 pub fn Node.publish(edit self, id: MessageId, topic: Topic, now: Duration) -> List<Peer> {
   // Nobody can earn credit by sending it back.
   claim @seen.get(id) == Sighting { topic, at: now }
-  claim every other, _ in @seen { other == id or (old @seen).has(other) }
+  claim every other, sighting in @seen { other == id or (old @seen).get(other) == sighting }
 
   claim every peer: Peer { result.has(peer) == is_in_mesh(@neighbors, peer, topic) }
 
@@ -299,7 +298,7 @@ pub fn Node.receive_message(edit self, from: Peer, message: Message, now: Durati
 
   // A valid message is no longer new, but rubbish doesn't use up its id.
   claim if message.is_valid { @seen.has(message.id) } else { identical(@seen, old @seen) }
-  claim every other, _ in @seen { other == message.id or (old @seen).has(other) }
+  claim every other, sighting in @seen { other == message.id or (old @seen).get(other) == sighting }
 
   // A message's age counts from its first copy.
   claim if result is :first(_) {
