@@ -1,10 +1,11 @@
 # Notes
 
 ## Open questions
-- **Can a receipt make up for a broken promise?** Here it can, since a neighbor has one duty for each
-  message, and a copy or a receipt meets any duty. Say that a node asks a partner for a message, gets it
-  elsewhere, and passes it on to that partner. If the partner dropped or spoiled its answer, but sends a
-  receipt before the request's deadline, it isn't charged for a missed duty.
+- **Should a cut forgive duties?** The ticket says that a cut link goes down as links do today, where a
+  duty stands unless the node that it's owed to disconnects. Nobody disconnects in a cut, so an honest peer
+  would be charged for a copy or an answer that the cut lost, against rule 8. So both ends forgive what
+  isn't overdue on that link, as they would if both had disconnected. A node can't tell a lost answer from
+  a dropped one, so a lazy peer is let off too, if the cut comes by its deadline.
 
 ## Rules that must always hold
 These hold with gossip on or off.
@@ -24,13 +25,18 @@ These hold with gossip on or off.
 11. A node never makes an offer or a request to a neighbor whose score is negative.
 12. If all nodes are honest and stay online, round trips fit in the deadline, and `gossip` is longer than
     `heartbeat`, then a message reaches every subscriber that's linked to its publisher through
-    subscribers, whatever the meshes, if the run is long enough.
+    subscribers, whatever the meshes, if the run is long enough. A link only counts for that if it's
+    uncut from the time of publishing on.
+13. No packet of any kind crosses a link while it's cut.
+14. A link is up only while it isn't cut and both of its ends are online.
 
 ## Other rules
 - A node doesn't swap a partner merely for being silent, since it can't tell that from a quiet topic.
 - A full mesh refuses a neighbor that it didn't dial, even one that has no other partner.
 - The partners that a node "chose itself" are the neighbors that it dialed, and not whoever it invited.
 - A duty is met by a copy or a receipt. A forged receipt would meet it too, but no scripted peer forges one.
+- A receipt that comes in time meets a request's duty too. So a partner that dropped or spoiled its answer
+  isn't charged a missed duty if it's then passed the message, and its receipt comes by the request's deadline.
 - A neighbor has one score across topics, so rubbish on one costs it every mesh. Waits are for each topic.
 - With gossip off, messages travel only along meshes, and one that's missed isn't fetched later.
 - An overdue duty is open until a heartbeat charges it, so its neighbor isn't asked for that message meanwhile.
@@ -53,6 +59,8 @@ These hold with gossip on or off.
 - Disconnecting ends partnerships, and loses the packets on those links. The node that disconnects may be
   charged, and dismissed, for a copy, a request or an answer that was lost on the way. Nothing is owed for
   a copy or a request that was due to leave at that moment or later.
+- Cutting a link that's down already, because an end is offline, forgives nothing. What the offline end
+  owed when it disconnected still stands, by rule 9.
 - Rejoining, a refusal or a rejection doesn't end the judging of a former partner, but any dismissal of it
   on that topic does, even for overcrowding. The judging doesn't last longer if the other end disconnects
   too. Its dismissal is listed just where a partner's would be.
