@@ -57,6 +57,7 @@ pub type Node {
     record_hastened,
     disconnect,
     forgive_duties,
+    forgive_neighbor,
   ] {
     every peer, before in old @neighbors {
       @neighbors.get(peer) is some(after) and keeps_account(before, after)
@@ -243,6 +244,21 @@ pub fn Node.forgive_duties(edit self, now: Duration) {
   }
 
   for _, edit neighbor in @neighbors { neighbor.withdraw_duties(now) }
+}
+
+// The neighbor's link was cut, and any answer that could still have come in time is lost with it.
+pub fn Node.forgive_neighbor(edit self, peer: Peer, now: Duration) {
+  claim changes_only_record(old @neighbors, @neighbors, peer)
+  claim @neighbors[peer].reputation == (old @neighbors)[peer].reputation
+
+  // Just the overdue duties are left, for the next heartbeat to charge.
+  claim every id: MessageId {
+    deadline = (old @neighbors)[peer].duties.get(id)
+    @neighbors[peer].duties.get(id)
+      == if deadline is some(due) and due < now { deadline } else { none }
+  }
+
+  @neighbors[peer].withdraw_duties(now)
 }
 
 pub fn Node.partners(self, topic: Topic) -> List<Candidate> {

@@ -31,6 +31,18 @@ test "a heartbeat fills the mesh, with dialed neighbors among the partners" (see
   expect node.heartbeat(1s) == Upkeep {}
 }
 
+test "forgiving a neighbor leaves its overdue duties, and all that the others owe" {
+  var node = node_with(2)
+  for peer in [0, 1] {
+    node.record_sent(Peer(peer), MessageId(7), 1s - 1us)
+    node.record_sent(Peer(peer), MessageId(8), 1s)
+  }
+
+  node.forgive_neighbor(Peer(0), 1.5s)
+  expect node.neighbors[Peer(0)].duties.keys() == [MessageId(7)]
+  expect node.neighbors[Peer(1)].duties.keys() == [MessageId(7), MessageId(8)]
+}
+
 test "a neighbor that rejects the node is replaced, and isn't invited until the wait is over" {
   var node = node_with(5)
   node.accept_all([0, 1, 2, 3])
@@ -378,6 +390,7 @@ type Move =
   | beat
   | toggle_link(Who, Bool)
   | drop_out
+  | cut(Who)
   | invite(Who, Which)
   | reject(Who, Which)
   | message(Who, Who, Bool)
@@ -502,6 +515,12 @@ test "a node agrees with a plain model" (moves: List<Move>, seed: u8) {
         }
 
         node.forgive_duties(now)
+      }
+      :cut(who) => {
+        node.disconnect(Peer(who), now)
+        node.forgive_neighbor(Peer(who), now)
+        model[who].go_down(now)
+        model[who].owed.retain(duty => duty.1 < now)
       }
       :toggle_link(who, is_dialed) => if model[who].is_up {
         node.disconnect(Peer(who), now)
