@@ -1,5 +1,6 @@
 // Runs a script: it carries packets between the nodes, and gives each its heartbeats.
 import random
+import ./cuts { Cuts }
 import ./history { Decision, Entry, History, Listener, Publication, Role, Snapshot }
 import ./ids { MessageId, Peer, Topic }
 import ./links { Link }
@@ -38,6 +39,12 @@ type Host {
   disconnections: Int = 0,
 }
 
+// Goes through the smaller of the two, so that neither a hub nor a long list makes a step slow.
+fn Host.linked_among(self, peers: Set<Peer>) -> List<Peer> {
+  if peers.size < @links.size { return peers.keys().filter(peer => @links.has(peer)) }
+  @links.keys().filter(peer => peers.has(peer))
+}
+
 fn Host.role(self) -> Role {
   if not @is_online { return :offline }
   match @behavior {
@@ -57,6 +64,7 @@ type Network {
   script: Script,
   hosts: List<Host>,
   rng: random.Rng,
+  cuts: Cuts = Cuts(),
   now: Duration = 0s,
   queue: Heap<Scheduled> = Heap(),
   scheduled_count: Int = 0,
@@ -171,6 +179,7 @@ fn Network.take_step(edit self, index: Int, step: Step) {
       :behave(behavior) => @behave(peer, behavior)
       :disconnect => @disconnect(peer)
       :reconnect => @reconnect(peer)
+      :cut(far_ends) => for other in @host(peer).linked_among(far_ends) { @cut(peer, other) }
       :show => @show(peer)
     }
   }
@@ -243,14 +252,14 @@ fn Network.disconnect(edit self, peer: Peer) {
     invariant remembers_all(old @hosts, @hosts, @now, [])
 
     spec before = @hosts
-    @cut_link(peer, other)
+    @take_down(peer, other)
     proof still_remembers(old @hosts, before, @hosts, @now)
   }
 
   @host(peer).node.forgive_duties(@now)
 }
 
-fn Network.cut_link(edit self, peer: Peer, other: Peer) {
+fn Network.take_down(edit self, peer: Peer, other: Peer) {
   claim remembers_all(old @hosts, @hosts, @now, [])
 
   @host(peer).node.disconnect(other, @now)
@@ -264,16 +273,34 @@ fn Network.reconnect(edit self, peer: Peer) {
   for other in @host(peer).links.keys() {
     invariant remembers_all(old @hosts, @hosts, @now, [])
 
-    if @host(other).is_online {
+    if @is_up(peer, other) {
       @introduce(peer, other)
       @introduce(other, peer)
     }
   }
 }
 
-// This changes whenever the link goes down, so a packet is lost even if the link is soon back up.
-fn Network.session(self, a: Peer, b: Peer) -> Int {
-  @host(a).disconnections + @host(b).disconnections
+// Neither end is to blame for what a cut loses, so each forgives the other. If the link is down
+// already, nothing is lost, and what an end owed when it disconnected still stands.
+fn Network.cut(edit self, a: Peer, b: Peer) {
+  if @is_up(a, b) {
+    @take_down(a, b)
+    @host(a).node.forgive_neighbor(b, @now)
+    @host(b).node.forgive_neighbor(a, @now)
+  }
+
+  @cuts.add(a, b)
+}
+
+fn Network.is_up(self, a: Peer, b: Peer) -> Bool {
+  @host(a).is_online and @host(b).is_online and not @cuts.has(a, b)
+}
+
+// A link that's down has no session. It has a new one each time that it comes up, so a packet is
+// lost even if the link is soon back.
+fn Network.session(self, a: Peer, b: Peer) -> Int? {
+  if not @is_up(a, b) { return none }
+  @host(a).disconnections + @host(b).disconnections + @cuts.count(a, b)
 }
 
 fn Network.show(edit self, peer: Peer) {
@@ -311,9 +338,7 @@ fn Network.beat(edit self, peer: Peer) {
     invariant every one in upkeep.dismissals[..at] { is_noted(@history.journal, @now, peer, one) }
 
     @note(peer, :dismissed(dismissal))
-    if @host(peer).is_online and @host(dismissal.peer).is_online {
-      @send(peer, dismissal.peer, :rejection(dismissal.topic))
-    }
+    if @is_up(peer, dismissal.peer) { @send(peer, dismissal.peer, :rejection(dismissal.topic)) }
   }
 
   @send_offers(peer)
@@ -419,8 +444,9 @@ fn Network.send(edit self, from: Peer, to: Peer, packet: Packet) {
   // No offer or request is made to a neighbor whose score is negative.
   proved require if packet is :offer(_) | :request(_) { is_trusted(@hosts, from, to) }
 
+  session = @session(from, to) else panic("nothing is sent on a link that's down")
   leaves_at = @host(from).departure(@now)
-  outgoing = Outgoing { to, session: @session(from, to), packet, order: @next_order(), leaves_at }
+  outgoing = Outgoing { to, session, packet, order: @next_order(), leaves_at }
   if leaves_at == @now {
     @transmit(from, outgoing)
     return

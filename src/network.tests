@@ -686,6 +686,97 @@ test "a lazy node drops its share of the answers, and a faulty one spoils its sh
   expect record.reputation.invalid.units == if behavior == "faulty" { lost * 2000 } else { 0 }
 }
 
+// The neighbors to which each of the shown nodes has a link that's up.
+fn reachable(history: History) -> List<List<Int>> {
+  history.snapshots.map(one => {
+    one.neighbors.filter_map((peer, record) => record.connection.map(_ => Int(peer))).sorted()
+  })
+}
+
+test "a cut takes down just the links between its two lists, whichever end dialed" {
+  (lists, links) = each<(Str, List<List<Int>>)>(
+    ("a b", [[], [2], [1]]),
+    ("b a", [[], [2], [1]]),
+    ("a all", [[], [2], [1]]),
+    ("a,b a,b", [[], [2], [1]]),
+    ("a c", [[1], [0, 2], [1]]),
+    ("b b", [[1], [0, 2], [1]]),
+    ("b a,c", [[], [], []]),
+    ("all all", [[], [], []]),
+  )
+  expect reachable(chain_with("at 2s cut {lists}\nat 2s show all")) == links
+}
+
+test "both ends of a cut keep their roles and their other links" {
+  history = chain_with("at 1s slow c 1ms\nat 2s cut b c\nat 3s publish a news")
+  expect delays(history.publications[0]) == [10ms, none]
+  expect history.publications[0].audience.map((_, one) => one.role) == [:honest, :slow]
+}
+
+test "reconnecting doesn't restore a cut link, whenever it was cut" {
+  history = chain_with("""
+    at 2s disconnect b
+    at {each(1s, 3s)} cut a b
+    at 4s reconnect all
+    at 4s show all
+    """)
+  expect reachable(history) == [[], [2], [1]]
+}
+
+test "an honest peer isn't blamed for a copy or a receipt that a cut loses" {
+  // The copy reaches bob at 2.12s, and the receipt is back at 2.14s.
+  (at, delay) = each<(Duration, Duration?)>((2.1s, none), (2.12s, none), (2.14s, 20ms))
+  cut = each("ann bob", "bob ann")
+  history = played("{pair}\nat 2.1s publish ann news\nat {at} cut {cut}\nat 3.1s show ann")
+  expect delays(history.publications[0]) == [delay]
+  expect history.snapshots[0].neighbors[Peer(1)].reputation.score() == 0
+  expect dismissals(history) == []
+}
+
+test "an honest peer isn't blamed for a request or an answer that a cut loses" {
+  history = played("""
+    {meshless}
+    at 2s publish ann news
+    at {each(2.03s, 2.05s, 2.07s)} cut ann bob
+    at 3.6s show all
+    """)
+  expect history.requests == 1
+  expect history.snapshots.all(one => one.neighbors.all((_, known) => known.reputation.missed == 0))
+}
+
+test "a cut forgives just the duties on its link that aren't overdue, and only if that was up" {
+  // The lazy bob's answer is due at 2.6s.
+  (steps, is_dismissed) = each(
+    ("at 2.6s cut ann bob", false),
+    ("at 2.6s cut bob ann", false),
+    ("at 2.600001s cut ann bob", true),
+    ("at 2.2s cut cat all", true),
+    ("at 2.2s disconnect bob\nat 2.3s cut ann bob", true),
+  )
+  history = played("""
+    {pair}
+    nodes cat
+    link cat ann,bob 20ms
+    at 2s lazy bob
+    at 2.1s publish ann news
+    {steps}
+    """)
+  expect dismissals(history)
+    == if is_dismissed { [(3s, 0, 1, node.Reason.missed_duties)] } else { [] }
+}
+
+test "a former partner is dismissed across a cut, and isn't told" {
+  history = played("""
+    {pair}
+    at 2s faulty bob
+    at 2.1s publish bob news
+    at 2.2s cut {each("ann bob", "bob ann")}
+    at 3.4s show bob
+    """)
+  expect dismissals(history) == [(3s, 0, 1, node.Reason.invalid_messages)]
+  expect history.snapshots[0].neighbors[Peer(0)].waits_until.is_empty()
+}
+
 fn flapping(name: Str) -> Text {
   List
     .filled_by(140, n => "at {n + 4}.2s disconnect {name}\nat {n + 4}.7s reconnect {name}")

@@ -27,6 +27,7 @@ pub type Action =
   | behave(Behavior)
   | disconnect
   | reconnect
+  | cut(far_ends: Set<Peer>)  // the links from the step's nodes to these
   | show
 
 pub data Repeat { interval: Period, until: Duration? }
@@ -148,8 +149,10 @@ fn Script.action(self, at: Duration, verb: Str, nodes: [Peer], rest: [Str]) -> A
     ("honest", []) => :behave(:honest)
     ("disconnect", []) => :disconnect
     ("reconnect", []) => :reconnect
+    ("cut", [list]) => :cut(Set.of(@peers(list)))
     ("show", []) => :show
-    else => fail misuse(verb, "publish, lazy, slow, faulty, honest, disconnect, reconnect or show")
+    else =>
+      fail misuse(verb, "publish, lazy, slow, faulty, honest, disconnect, reconnect, cut or show")
   }
 }
 
@@ -195,6 +198,7 @@ fn misuse(word: Str, choices: Str) -> Mistake {
     "lazy" | "faulty" => "at TIME {word} NODES [SHARE]"
     "slow" => "at TIME slow NODES DELAY"
     "honest" | "disconnect" | "reconnect" | "show" => "at TIME {word} NODES"
+    "cut" => "at TIME {word} NODES NODES"
     else => return expected(choices, word)
   }
 

@@ -16,6 +16,7 @@ const sample = """
   at 4s honest all
   at 5s disconnect n1
   at 6s reconnect n1
+  at 7s cut n1,n2 all
   at 90s show ann
   run 90s
   """
@@ -39,6 +40,7 @@ test "reads every kind of line" {
     :behave(:honest),
     :disconnect,
     :reconnect,
+    :cut(Set.of([Peer(0), Peer(1), Peer(2)])),
     :show,
   ]
 }
@@ -78,6 +80,9 @@ table Wrong     | line: Str                    | message: Str {
   unknown_line  | "hello"                      | "expected nodes, topic, link, set, run or at, but found 'hello'"
   short_line    | "link a b"                   | "write this as: link NODES NODES LATENCY [pick COUNT]"
   short_action  | "at 1s slow a"               | "write this as: at TIME slow NODES DELAY"
+  short_cut     | "at 1s cut a"                | "write this as: at TIME cut NODES NODES"
+  long_cut      | "at 1s cut a b 5ms"          | "write this as: at TIME cut NODES NODES"
+  no_far_end    | "at 1s cut a b,c"            | "there's no node named c"
   same_node     | "nodes c,a"                  | "there's already a node named a"
   reserved_name | "nodes all"                  | "a node can't be named all"
   same_topic    | "topic t b"                  | "there's already a topic named t"
@@ -119,6 +124,7 @@ test "a list of nodes is refused at its first wrong name, however far it goes on
     ("link {list} all 1ms", "there's no node named n11"),
     ("link all n2,{list} 1ms", "there's no node named n11"),
     ("at 1s show {list}", "there's no node named n11"),
+    ("at 1s cut all {list}", "there's no node named n11"),
   )
   expect mistake_within_limits("nodes n1..n10\n{line}") == ScriptError { line: 2, message }
 }

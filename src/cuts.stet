@@ -1,0 +1,29 @@
+// Remembers which links the script has cut. This is kept apart from the links themselves, so that a
+// script without cuts doesn't pay for looking up a link whenever a packet arrives.
+import ./ids { Peer }
+
+pub type Cuts { by_ends: Map<(Peer, Peer), Record> = Map() }
+
+type Record { is_cut: Bool = false, count: Size = 0 }
+
+pub fn Cuts.new() -> Cuts { Cuts {} }
+
+pub fn Cuts.has(self, a: Peer, b: Peer) -> Bool { @record(a, b).is_cut }
+
+// How many times the link has been cut so far.
+pub fn Cuts.count(self, a: Peer, b: Peer) -> Size { @record(a, b).count }
+
+pub fn Cuts.add(edit self, a: Peer, b: Peer) {
+  edit record = @by_ends.get_or_insert(ends(a, b), Record {})
+  if not record.is_cut { record = Record { is_cut: true, count: record.count + 1 } }
+}
+
+fn Cuts.record(self, a: Peer, b: Peer) -> Record {
+  if @by_ends.is_empty() { return Record {} }  // This saves hashing.
+  @by_ends.get(ends(a, b)) else Record {}
+}
+
+// A link has the same key from either end.
+fn ends(a: Peer, b: Peer) -> (Peer, Peer) {
+  if Int(a) <= Int(b) { (a, b) } else { (b, a) }
+}
