@@ -18,6 +18,10 @@ pub fn Cuts.add(edit self, a: Peer, b: Peer) {
   if not record.is_cut { record = Record { is_cut: true, count: record.count + 1 } }
 }
 
+pub fn Cuts.remove(edit self, a: Peer, b: Peer) {
+  if edit @by_ends.get(ends(a, b)) is some(record) { record.is_cut = false }
+}
+
 fn Cuts.record(self, a: Peer, b: Peer) -> Record {
   if @by_ends.is_empty() { return Record {} }  // This saves hashing.
   @by_ends.get(ends(a, b)) else Record {}

@@ -180,6 +180,9 @@ fn Network.take_step(edit self, index: Int, step: Step) {
       :disconnect => @disconnect(peer)
       :reconnect => @reconnect(peer)
       :cut(far_ends) => for other in @host(peer).linked_among(far_ends) { @cut(peer, other) }
+      :restore(far_ends) => for other in @host(peer).linked_among(far_ends) {
+        @restore(peer, other)
+      }
       :show => @show(peer)
     }
   }
@@ -273,10 +276,15 @@ fn Network.reconnect(edit self, peer: Peer) {
   for other in @host(peer).links.keys() {
     invariant remembers_all(old @hosts, @hosts, @now, [])
 
-    if @is_up(peer, other) {
-      @introduce(peer, other)
-      @introduce(other, peer)
-    }
+    @bring_up(peer, other)
+  }
+}
+
+// Tells both ends that their link is up, if it is. That changes nothing if they knew already.
+fn Network.bring_up(edit self, a: Peer, b: Peer) {
+  if @is_up(a, b) {
+    @introduce(a, b)
+    @introduce(b, a)
   }
 }
 
@@ -290,6 +298,11 @@ fn Network.cut(edit self, a: Peer, b: Peer) {
   }
 
   @cuts.add(a, b)
+}
+
+fn Network.restore(edit self, a: Peer, b: Peer) {
+  @cuts.remove(a, b)
+  @bring_up(a, b)
 }
 
 fn Network.is_up(self, a: Peer, b: Peer) -> Bool {

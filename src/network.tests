@@ -777,6 +777,78 @@ test "a former partner is dismissed across a cut, and isn't told" {
   expect history.snapshots[0].neighbors[Peer(0)].waits_until.is_empty()
 }
 
+test "a restored link has the latency and the dialer that it had" {
+  history = chain_with("""
+    at 1s cut all all
+    at 2s restore {each("all all", "b a,c", "a,c b")}
+    at 4s publish a news
+    at 5s show b
+    """)
+  expect delays(history.publications[0]) == [10ms, 30ms]
+  expect history.snapshots[0].neighbors.map((_, one) => one.is_dialed()) == [false, true]
+}
+
+test "one restore undoes any number of cuts, and only on its own links" {
+  history = chain_with("at 1s cut all all\nat 2s cut b all\nat 3s restore b a\nat 3s show all")
+  expect reachable(history) == [[1], [0], []]
+}
+
+test "restoring a link that isn't cut changes nothing, and doesn't reconnect a node" {
+  scene = "at 2s publish a news every 1s\nat 2s disconnect c\nat 8s show all"
+  expect chain_with("{scene}\nat 2.005s restore all all") == chain_with(scene)
+}
+
+test "cutting a link that's cut already changes nothing" {
+  scene = "at 2s publish a news every 1s\nat 2.005s cut a b\nat 4s restore a b\nat 2.3s show all"
+  expect chain_with("{scene}\nat 2.2s cut b a") == chain_with(scene)
+}
+
+test "a packet that's held or on its way is lost with a cut, however soon the link is back" {
+  // Without the cut, the copy would leave at 2.2s, and reach bob at 2.22s.
+  at = each(2.1s, 2.2s, 2.21s, 2.22s)
+  history = played("""
+    {pair}
+    nodes cat
+    link ann cat 30ms
+    topic sport all
+    at 1.5s slow ann 100ms
+    at 2.1s publish ann sport
+    at {at} cut {each("ann bob", "bob ann")}
+    at {at} restore ann bob
+    at 5s publish ann sport
+    """)
+  expect history.publications.map(delays) == [[none, 130ms], [120ms, 130ms]]
+  expect dismissals(history) == []
+}
+
+test "recovering doesn't bring back a packet that was held for a cut link" {
+  history = played("""
+    {pair}
+    at 2s slow ann 1h
+    at 2s publish ann news
+    at 2.1s cut ann bob
+    at 2.1s restore ann bob
+    at 3.5s honest ann
+    at 4s publish ann news
+    """)
+  expect history.publications.map(delays) == [[none], [20ms]]
+  expect dismissals(history) == []
+}
+
+test "a former partner is told of its dismissal if the link is restored by that heartbeat" {
+  (back_at, wait) = each<(Duration, Duration?)>((3s, 13.02s), (3s + 1us, none))
+  history = played("""
+    {pair}
+    at 2s faulty bob
+    at 2.1s publish bob news
+    at 2.2s cut ann bob
+    at {back_at} restore ann bob
+    at 3.4s show bob
+    """)
+  expect dismissals(history) == [(3s, 0, 1, node.Reason.invalid_messages)]
+  expect history.snapshots[0].neighbors[Peer(0)].waits_until.get(Topic(0)) == wait
+}
+
 fn flapping(name: Str) -> Text {
   List
     .filled_by(140, n => "at {n + 4}.2s disconnect {name}\nat {n + 4}.7s reconnect {name}")
@@ -790,6 +862,8 @@ test "a penalty fades at the same pace through a long absence, or through many r
     "at 3.5s disconnect b",
     "at 3.5s disconnect a",
     "at 3.5s disconnect b\nat 149.5s reconnect b",
+    "at 2.5s cut a b",
+    "at 3.5s cut a b\nat 149.5s restore a b",
     flapping("a"),
     flapping("b"),
   )

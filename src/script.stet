@@ -28,6 +28,7 @@ pub type Action =
   | disconnect
   | reconnect
   | cut(far_ends: Set<Peer>)  // the links from the step's nodes to these
+  | restore(far_ends: Set<Peer>)
   | show
 
 pub data Repeat { interval: Period, until: Duration? }
@@ -150,9 +151,12 @@ fn Script.action(self, at: Duration, verb: Str, nodes: [Peer], rest: [Str]) -> A
     ("disconnect", []) => :disconnect
     ("reconnect", []) => :reconnect
     ("cut", [list]) => :cut(Set.of(@peers(list)))
+    ("restore", [list]) => :restore(Set.of(@peers(list)))
     ("show", []) => :show
-    else =>
-      fail misuse(verb, "publish, lazy, slow, faulty, honest, disconnect, reconnect, cut or show")
+    else => fail misuse(
+      verb,
+      "publish, lazy, slow, faulty, honest, disconnect, reconnect, cut, restore or show",
+    )
   }
 }
 
@@ -198,7 +202,7 @@ fn misuse(word: Str, choices: Str) -> Mistake {
     "lazy" | "faulty" => "at TIME {word} NODES [SHARE]"
     "slow" => "at TIME slow NODES DELAY"
     "honest" | "disconnect" | "reconnect" | "show" => "at TIME {word} NODES"
-    "cut" => "at TIME {word} NODES NODES"
+    "cut" | "restore" => "at TIME {word} NODES NODES"
     else => return expected(choices, word)
   }
 

@@ -17,6 +17,7 @@ const sample = """
   at 5s disconnect n1
   at 6s reconnect n1
   at 7s cut n1,n2 all
+  at 8s restore ann n2,n2
   at 90s show ann
   run 90s
   """
@@ -41,6 +42,7 @@ test "reads every kind of line" {
     :disconnect,
     :reconnect,
     :cut(Set.of([Peer(0), Peer(1), Peer(2)])),
+    :restore(Set.of([Peer(2)])),
     :show,
   ]
 }
@@ -83,6 +85,8 @@ table Wrong     | line: Str                    | message: Str {
   short_cut     | "at 1s cut a"                | "write this as: at TIME cut NODES NODES"
   long_cut      | "at 1s cut a b 5ms"          | "write this as: at TIME cut NODES NODES"
   no_far_end    | "at 1s cut a b,c"            | "there's no node named c"
+  short_restore | "at 1s restore a"            | "write this as: at TIME restore NODES NODES"
+  late_restore  | "at 61s restore a b"         | "this is after the run ends, at 60s"
   same_node     | "nodes c,a"                  | "there's already a node named a"
   reserved_name | "nodes all"                  | "a node can't be named all"
   same_topic    | "topic t b"                  | "there's already a topic named t"
