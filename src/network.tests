@@ -888,7 +888,23 @@ test "a penalty fades at the same pace through a long absence, or through many r
 // Generated scripts for ten nodes, in which only n0 to n4 ever do anything wrong.
 type Culprit = Int where 0 <= it <= 4
 type Second = Int where 0 <= it <= 9
-type Mischief = lazy | half_lazy | slow | very_slow | faulty | half_faulty | honest | flap | leave
+
+type Mischief =
+  | lazy
+  | half_lazy
+  | slow
+  | very_slow
+  | faulty
+  | half_faulty
+  | honest
+  | flap
+  | leave
+  | cut
+  | brief_cut
+  | restore
+
+// What befalls a node's links is none of its doing.
+fn Mischief.is_blameless(self) -> Bool { self is :honest | :cut | :brief_cut | :restore }
 
 // A test that calls this runs once with gossip off, and once with it on.
 fn mischief_script(plot: [(Second, Culprit, Mischief)]) -> Text {
@@ -916,6 +932,9 @@ fn mischief_script(plot: [(Second, Culprit, Mischief)]) -> Text {
       :very_slow => "slow n{culprit} 3s"
       :flap => "disconnect n{culprit}\nat {second}.1s reconnect n{culprit}"
       :leave => "disconnect n{culprit}"
+      :cut => "cut n{culprit} n3..n8"
+      :brief_cut => "cut all n{culprit}\nat {second}.1s restore n{culprit} all"
+      :restore => "restore n0..n6 n{culprit}"
     }
 
     text.add("\nat {second}s {action}")
@@ -959,7 +978,7 @@ test "whatever peers do, each delivery earns one credit, and those who do their 
     expect host.node.neighbors.values().sum(one => one.first_deliveries) == deliveries
 
     for peer, record in host.node.neighbors {
-      if plot.any(step => Peer(step.1) == peer) { continue }
+      if plot.any(step => Peer(step.1) == peer and not step.2.is_blameless()) { continue }
       expect record.reputation.invalid == 0 and record.reputation.missed == 0
     }
   }
@@ -1011,7 +1030,7 @@ test "under any settings, a peer is only blamed for what the script had it do" (
         expect record.reputation.invalid == 0
       }
 
-      if deeds.all(deed => deed == :honest) { expect record.reputation.missed == 0 }
+      if deeds.all(deed => deed.is_blameless()) { expect record.reputation.missed == 0 }
     }
   }
 }
@@ -1026,7 +1045,9 @@ test "on instant links, no disconnection gets a peer blamed that does its share"
   var network = Network(script.parse("{text}\nset fade 0%"), seed)
   while network.advance() {}
 
-  culprits = plot.filter(step => step.2 is not :honest | :flap | :leave).map(step => Peer(step.1))
+  culprits = plot
+    .filter(step => not step.2.is_blameless() and step.2 is not :flap | :leave)
+    .map(step => Peer(step.1))
   for host in network.hosts {
     for peer, record in host.node.neighbors {
       expect culprits.has(peer) or record.reputation.missed == 0
@@ -1129,6 +1150,69 @@ test "whatever peers do, packets on a link arrive in the order that they were se
   }
 }
 
+// A plain model of which links are up, written from README.md. It has each pair both ways round.
+data Outages {
+  offline: Set<Peer> = Set(),
+  cut: Set<(Peer, Peer)> = Set(),
+  last_cut: Map<(Peer, Peer), Int> = Map(),  // its place in the order in which packets are sent
+}
+
+fn Outages.follow(edit self, step: Step, order: Int) {
+  for peer in step.nodes {
+    match step.action {
+      :disconnect => _ = @offline.add(peer)
+      :reconnect => _ = @offline.swap_remove(peer)
+      :cut(others) => for other in others {
+        for ends in [(peer, other), (other, peer)] {
+          _ = @cut.add(ends)
+          @last_cut[ends] = order
+        }
+      }
+      :restore(others) => for other in others {
+        for ends in [(peer, other), (other, peer)] { _ = @cut.swap_remove(ends) }
+      }
+      else => {}
+    }
+  }
+}
+
+fn Outages.is_up(self, a: Peer, b: Peer) -> Bool {
+  not @cut.has((a, b)) and not @offline.has(a) and not @offline.has(b)
+}
+
+test "whatever peers do, both ends know whether a link is up, and no packet outlives a cut" (
+  setup: Setup,
+  plot: List<(Second, Culprit, Mischief)>,
+  seed: u8,
+) {
+  var network = Network(script.parse(setup_script(setup, plot)), seed)
+  var outages = Outages {}
+  while network.queue.peek() is some(next) {
+    match next.event {
+      :step(index) => {
+        order = network.next_order()
+        outages.follow(network.script.steps[index], order)
+        _ = network.advance()
+        for number, host in network.hosts {
+          for peer, record in host.node.neighbors {
+            is_up = outages.is_up(Peer(number), peer)
+            expect (record.connection is not none) == is_up
+            expect is_up or record.partner_since.is_empty()
+          }
+        }
+      }
+      :arrival(from, to, _, _)
+          if outages.cut.has((from, to))
+            or next.order < (outages.last_cut.get((from, to)) else 0) => {
+        before = (network.host(to).node.neighbors, network.history, network.scheduled_count)
+        _ = network.advance()
+        expect (network.host(to).node.neighbors, network.history, network.scheduled_count) == before
+      }
+      else => _ = network.advance()
+    }
+  }
+}
+
 // Returns the packets that are held or on their way, and were sent after the given place in the
 // order of events. Each comes with its sender and its receiver.
 fn Network.sent_after(self, order: Int) -> List<(Peer, Peer, Packet)> {
@@ -1177,6 +1261,8 @@ type Member = Int where 0 <= it <= 7
 data Commons {
   links: List<(Member, Member, Few)>,
   outsiders: (Member, Member),
+  restored: List<Member>,  // Just before the publishing, their links are cut and restored,
+  cut: (Member, Member)?,  // and then this one is cut for good.
   own: Few,
   others: Few,
   heartbeat: Tenths,
@@ -1191,6 +1277,10 @@ test "among honest nodes, gossip reaches just those who are linked through subsc
     number == 0 or (number != plan.outsiders.0 and number != plan.outsiders.1)
   })
 
+  var cuts = List<Text>()
+  for number in plan.restored { cuts.extend(["cut n{number} all", "restore all n{number}"]) }
+  if plan.cut is some((a, b)) { cuts.push("cut n{a} n{b}") }
+
   heartbeat = 100ms * (plan.heartbeat + 1)
   text = """
     nodes n0..n7
@@ -1204,6 +1294,7 @@ test "among honest nodes, gossip reaches just those who are linked through subsc
     set wait 1s
     set heartbeat {heartbeat}
     set gossip {heartbeat + 1us}
+    {cuts.map(step => "at {100ms * plan.published_at} {step}").join("\n")}
     at {100ms * plan.published_at} publish n0 news
     at {100ms * plan.published_at} publish n7 sport
     run {3s + (heartbeat + 600ms) * 7}
@@ -1212,6 +1303,7 @@ test "among honest nodes, gossip reaches just those who are linked through subsc
   var linked = Set.of([0])
   for _ in subscribers {
     for (a, b, _) in plan.links {
+      if (a, b) == plan.cut or (b, a) == plan.cut { continue }
       if subscribers.has(a) and subscribers.has(b) and (linked.has(a) or linked.has(b)) {
         linked.extend([Int(a), Int(b)])
       }
