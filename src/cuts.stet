@@ -14,12 +14,33 @@ pub fn Cuts.has(self, a: Peer, b: Peer) -> Bool { @record(a, b).is_cut }
 pub fn Cuts.count(self, a: Peer, b: Peer) -> Size { @record(a, b).count }
 
 pub fn Cuts.add(edit self, a: Peer, b: Peer) {
+  // The link is cut from both ends, and no other is.
+  claim every x: Peer {
+    every y: Peer {
+      @has(x, y) == ((old self).has(x, y) or is_same_link(a, b, x, y))
+    }
+  }
+
+  claim @count(a, b) == (old self).count(a, b) + if (old self).has(a, b) { 0 } else { 1 }
+
   edit record = @by_ends.get_or_insert(ends(a, b), Record {})
   if not record.is_cut { record = Record { is_cut: true, count: record.count + 1 } }
 }
 
 pub fn Cuts.remove(edit self, a: Peer, b: Peer) {
+  claim every x: Peer {
+    every y: Peer {
+      @has(x, y) == ((old self).has(x, y) and not is_same_link(a, b, x, y))
+    }
+  }
+
+  claim @count(a, b) == (old self).count(a, b)
+
   if edit @by_ends.get(ends(a, b)) is some(record) { record.is_cut = false }
+}
+
+pub spec fn is_same_link(a: Peer, b: Peer, x: Peer, y: Peer) -> Bool {
+  (x == a and y == b) or (x == b and y == a)
 }
 
 fn Cuts.record(self, a: Peer, b: Peer) -> Record {

@@ -1,6 +1,6 @@
 // Runs a script: it carries packets between the nodes, and gives each its heartbeats.
 import random
-import ./cuts { Cuts }
+import ./cuts { Cuts, is_same_link }
 import ./history { Decision, Entry, History, Listener, Publication, Role, Snapshot }
 import ./ids { MessageId, Peer, Topic }
 import ./links { Link }
@@ -41,6 +41,8 @@ type Host {
 
 // Goes through the smaller of the two, so that neither a hub nor a long list makes a step slow.
 fn Host.linked_among(self, peers: Set<Peer>) -> List<Peer> {
+  claim every peer: Peer { result.has(peer) == (peers.has(peer) and @links.has(peer)) }
+
   if peers.size < @links.size { return peers.keys().filter(peer => @links.has(peer)) }
   @links.keys().filter(peer => peers.has(peer))
 }
@@ -72,6 +74,11 @@ type Network {
 }
   // Nothing that's been noted for the report is changed or lost.
   claim every method except [host] { (old @history.journal).is_prefix_of(@history.journal) }
+
+  // Only a step cuts or restores a link, and take_step says which steps do.
+  claim every method except [host, advance, take_step, cut_links, cut, restore_links] {
+    identical(@cuts, old @cuts)
+  }
 
 // Steps and heartbeats stop at the end of the run, but packets still arrive and are answered.
 pub fn run(script: Script, seed: Int) -> History {
@@ -157,10 +164,14 @@ fn Network.advance(edit self) -> Bool {
 }
 
 fn Network.take_step(edit self, index: Int, step: Step) {
-  // Neither step erases a penalty or shortens a wait, at either end of a link, and no node escapes
-  // a duty by its own leaving.
+  // Only these two steps cut or restore a link.
+  claim step.action is :cut(_) | :restore(_) or identical(@cuts, old @cuts)
+
+  // None of these steps erases a penalty or shortens a wait, at either end of a link, and no node
+  // escapes a duty by its own leaving.
+  claim if step.action is :cut(_) { keeps_records(old @hosts, @hosts, @now) }
   claim if step.action is :disconnect { remembers_all(old @hosts, @hosts, @now, step.nodes) }
-  claim if step.action is :reconnect { remembers_all(old @hosts, @hosts, @now, []) }
+  claim if step.action is :reconnect | :restore(_) { remembers_all(old @hosts, @hosts, @now, []) }
 
   // A node that disconnects is left with no duty that a partner could still have done in time.
   claim if step.action is :disconnect {
@@ -168,7 +179,12 @@ fn Network.take_step(edit self, index: Int, step: Step) {
   }
 
   for at, peer in step.nodes {
-    invariant if step.action is :reconnect { remembers_all(old @hosts, @hosts, @now, []) }
+    invariant step.action is :cut(_) | :restore(_) or identical(@cuts, old @cuts)
+    invariant if step.action is :cut(_) { keeps_records(old @hosts, @hosts, @now) }
+    invariant if step.action is :reconnect | :restore(_) {
+      remembers_all(old @hosts, @hosts, @now, [])
+    }
+
     invariant if step.action is :disconnect { remembers_all(old @hosts, @hosts, @now, step.nodes) }
     invariant if step.action is :disconnect {
       every i in 0..at { has_forgiven(@hosts, step.nodes[i], @now) }
@@ -179,10 +195,8 @@ fn Network.take_step(edit self, index: Int, step: Step) {
       :behave(behavior) => @behave(peer, behavior)
       :disconnect => @disconnect(peer)
       :reconnect => @reconnect(peer)
-      :cut(far_ends) => for other in @host(peer).linked_among(far_ends) { @cut(peer, other) }
-      :restore(far_ends) => for other in @host(peer).linked_among(far_ends) {
-        @restore(peer, other)
-      }
+      :cut(far_ends) => @cut_links(peer, far_ends)
+      :restore(far_ends) => @restore_links(peer, far_ends)
       :show => @show(peer)
     }
   }
@@ -226,6 +240,20 @@ spec fn remembers_all(earlier: [Host], later: [Host], now: Duration, leavers: [P
               and (deadline < now or not leavers.has(Peer(number))) {
             after.duties.get(id) == deadline
           }
+        }
+    }
+  }
+}
+
+// Each node has the same scores and waits for the neighbors that it knew, and all overdue duties.
+spec fn keeps_records(earlier: [Host], later: [Host], now: Duration) -> Bool {
+  later.size == earlier.size and every number, host in earlier {
+    every peer, before in host.node.neighbors {
+      later[number].node.neighbors.get(peer) is some(after)
+        and after.reputation == before.reputation
+        and keeps_waits(before, after)
+        and every id, deadline in before.duties {
+          deadline >= now or after.duties.get(id) == deadline
         }
     }
   }
@@ -282,27 +310,84 @@ fn Network.reconnect(edit self, peer: Peer) {
 
 // Tells both ends that their link is up, if it is. That changes nothing if they knew already.
 fn Network.bring_up(edit self, a: Peer, b: Peer) {
+  claim remembers_all(old @hosts, @hosts, @now, [])
+
   if @is_up(a, b) {
     @introduce(a, b)
     @introduce(b, a)
   }
 }
 
+fn Network.cut_links(edit self, peer: Peer, far_ends: Set<Peer>) {
+  claim keeps_records(old @hosts, @hosts, @now)
+
+  for other in @host(peer).linked_among(far_ends) {
+    invariant keeps_records(old @hosts, @hosts, @now)
+
+    @cut(peer, other)
+  }
+}
+
 // Neither end is to blame for what a cut loses, so each forgives the other. If the link is down
 // already, nothing is lost, and what an end owed when it disconnected still stands.
 fn Network.cut(edit self, a: Peer, b: Peer) {
+  claim @cuts.has(a, b) and @cuts.has(b, a)
+  claim keeps_records(old @hosts, @hosts, @now)
+  claim if (old self).is_up(a, b) {
+    has_parted(@hosts, a, b, @now) and has_parted(@hosts, b, a, @now)
+  } else {
+    identical(@hosts, old @hosts)
+  }
+
+  // Every node keeps its other links, and all that it knows of the neighbors there.
+  claim changes_only_link(old @hosts, @hosts, a, b)
+
   if @is_up(a, b) {
-    @take_down(a, b)
-    @host(a).node.forgive_neighbor(b, @now)
-    @host(b).node.forgive_neighbor(a, @now)
+    @cut_end(a, b)
+    @cut_end(b, a)
   }
 
   @cuts.add(a, b)
 }
 
-fn Network.restore(edit self, a: Peer, b: Peer) {
-  @cuts.remove(a, b)
-  @bring_up(a, b)
+fn Network.cut_end(edit self, peer: Peer, other: Peer) {
+  claim keeps_records(old @hosts, @hosts, @now)
+  claim has_parted(@hosts, peer, other, @now)
+  claim changes_only_link(old @hosts, @hosts, peer, other)
+  claim if has_parted(old @hosts, other, peer, @now) { has_parted(@hosts, other, peer, @now) }
+
+  edit node = @host(peer).node
+  node.disconnect(other, @now)
+  node.forgive_neighbor(other, @now)
+}
+
+spec fn changes_only_link(earlier: [Host], later: [Host], a: Peer, b: Peer) -> Bool {
+  later.size == earlier.size and every number, host in earlier {
+    later[number].is_online == host.is_online and every peer, before in host.node.neighbors {
+      later[number].node.neighbors.get(peer) is some(after)
+        and (is_same_link(a, b, Peer(number), peer) or identical(after, before))
+    }
+  }
+}
+
+// The judge has no link to the peer, has it in no mesh, and is owed only overdue duties by it.
+spec fn has_parted(hosts: [Host], judge: Peer, peer: Peer, now: Duration) -> Bool {
+  hosts.get(Int(judge)) is some(host)
+    and host.node.neighbors.get(peer) is some(known)
+    and known.connection is none
+    and known.partner_since.is_empty()
+    and every _, deadline in known.duties { deadline < now }
+}
+
+fn Network.restore_links(edit self, peer: Peer, far_ends: Set<Peer>) {
+  claim remembers_all(old @hosts, @hosts, @now, [])
+
+  for other in @host(peer).linked_among(far_ends) {
+    invariant remembers_all(old @hosts, @hosts, @now, [])
+
+    @cuts.remove(peer, other)
+    @bring_up(peer, other)
+  }
 }
 
 fn Network.is_up(self, a: Peer, b: Peer) -> Bool {
@@ -374,6 +459,9 @@ spec fn is_noted(journal: [Entry], at: Duration, dismisser: Peer, dismissal: Dis
 }
 
 fn Network.receive(edit self, from: Peer, to: Peer, packet: Packet) {
+  // No packet of any kind comes across a link that's cut, or that has an end offline.
+  proved require not @cuts.has(from, to) and are_online(@hosts, from, to)
+
   // Rubbish is neither delivered nor passed on.
   claim if packet is :message(message, _) and not message.is_valid {
     identical(@history, old @history) and identical(@queue, old @queue)
@@ -394,6 +482,13 @@ fn Network.receive(edit self, from: Peer, to: Peer, packet: Packet) {
       }
     }
   }
+}
+
+spec fn are_online(hosts: [Host], a: Peer, b: Peer) -> Bool {
+  hosts.get(Int(a)) is some(one)
+    and one.is_online
+    and hosts.get(Int(b)) is some(other)
+    and other.is_online
 }
 
 fn Network.receive_message(edit self, from: Peer, to: Peer, message: Message, is_answer: Bool) {
