@@ -849,6 +849,23 @@ test "a former partner is told of its dismissal if the link is restored by that 
   expect history.snapshots[0].neighbors[Peer(0)].waits_until.get(Topic(0)) == wait
 }
 
+test "meshes that filled up during a split stay apart after it, and only gossip gets across" {
+  (gossip, is_crossed) = each((0s, false), (2s, true))
+  history = played("""
+    nodes a,b,c,d
+    topic news all
+    link all all 10ms
+    set mesh-size 1
+    set mesh-own 0
+    set gossip {gossip}
+    at 0s cut a,b c,d
+    at 2s restore all all
+    at 30s publish a news
+    """)
+  expect delays(history.publications[0]).map(delay => delay is not none)
+    == [true, is_crossed, is_crossed]
+}
+
 fn flapping(name: Str) -> Text {
   List
     .filled_by(140, n => "at {n + 4}.2s disconnect {name}\nat {n + 4}.7s reconnect {name}")

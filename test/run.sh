@@ -41,6 +41,12 @@ expect_line out '^Gossip: 240 offers, 40 requests$'
 grep -v '^set gossip' "$examples/hub.mesh" > quiet.mesh
 expect_exit 0 "$PROGRAM" quiet.mesh
 expect_line out '^news +honest +60/100 +60.0% +0.020s +0.020s$'
+expect_exit 0 "$PROGRAM" "$examples/split.mesh"
+for second in 2 3 4 9 10 11; do expect_line out "^ +${second}s +100.0%"; done
+for second in 5 6 7 8; do expect_line out "^ +${second}s +40.0%"; done
+{ cat "$examples/split.mesh"; echo 'set gossip 5s'; } > healed.mesh
+expect_exit 0 "$PROGRAM" healed.mesh
+expect_line out '^news +honest +50/50 +100.0% +12 +0.020s +4.060s$'
 
 printf 'nodes a\nnodes \377\n' > wrong.mesh
 expect_exit 1 "$PROGRAM" wrong.mesh
