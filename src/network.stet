@@ -178,17 +178,13 @@ fn Network.take_step(edit self, index: Int, step: Step) {
     every peer in step.nodes { has_forgiven(@hosts, peer, @now) }
   }
 
-  for at, peer in step.nodes {
-    invariant step.action is :cut(_) | :restore(_) or identical(@cuts, old @cuts)
+  for peer in step.nodes {
     invariant if step.action is :cut(_) { keeps_records(old @hosts, @hosts, @now) }
     invariant if step.action is :reconnect | :restore(_) {
       remembers_all(old @hosts, @hosts, @now, [])
     }
 
     invariant if step.action is :disconnect { remembers_all(old @hosts, @hosts, @now, step.nodes) }
-    invariant if step.action is :disconnect {
-      every i in 0..at { has_forgiven(@hosts, step.nodes[i], @now) }
-    }
 
     match step.action {
       :publish(topic, _) => @publish(peer, topic)
