@@ -387,6 +387,9 @@ fn Network.restore_links(edit self, peer: Peer, far_ends: Set<Peer>) {
 }
 
 fn Network.is_up(self, a: Peer, b: Peer) -> Bool {
+  // The claims about a cut call this, so they would share any slip in it.
+  claim result == (are_online(@hosts, a, b) and not @cuts.has(a, b))
+
   @host(a).is_online and @host(b).is_online and not @cuts.has(a, b)
 }
 
