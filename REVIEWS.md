@@ -76,3 +76,87 @@ scripts, `/` stands for a new line.
   `disconnect` left its node online and each heartbeat restored a cut link. So "only a `cut` or a `restore`
   step changes which links are cut" is proved only among steps, and it isn't proved that a node that
   disconnects goes offline. The program does both rightly.
+
+## 2027-01-07, of 622ff40
+
+A second review of the same code, which looked where the first didn't. Three more bugs, all of speed, and
+none needs a hub. I found no answer that the rules forbid, and no panic. Each time is from a run by itself.
+
+### Bug 1: a busy topic takes minutes if the nodes are all linked
+
+A thousand nodes are all linked, and one publishes 100 messages a second for a minute:
+
+    nodes n1..n1000
+    topic t all
+    link all all 20ms
+    at 2s publish n1 t every 10ms
+
+- **Right answer:** the report, in some tens of seconds. With gossip off, messages travel only along meshes,
+  which are small however many links there are. With `pick 8` on the `link` line, the same 5,795,199
+  deliveries take 14 s. With all of the links and just one message, the run takes 7 s.
+- **What it did:** it gave the report, with full coverage, after 266 s.
+
+### Bug 2: many small topics take minutes before the run even starts
+
+Separate pairs of nodes each have a link, a topic and one message:
+
+    { echo 'nodes a1..a100000,b1..b100000'
+      for i in $(seq 100000); do
+        echo "link a$i b$i 20ms"; echo "topic t$i a$i,b$i"; echo "at 5s publish a$i t$i"
+      done
+    } | tmp/main
+
+- **Right answer:** the report, in seconds. Each node has one neighbor and one topic. The same nodes and
+  links take 5 s with one topic for all and no message, and NOTES.md says that only memory limits a script.
+- **What it did:** it gave the report after 166 s. With 25,000 and 50,000 pairs it took 11 s and 42 s.
+  With no messages and `run 1ms`, the 100,000 pairs still took 144 s.
+
+### Bug 3: gossip on many topics takes over a minute, even between two nodes
+
+    { echo 'nodes a,b'; echo 'link a b 20ms'; echo 'set gossip 3s'
+      for i in $(seq 20000); do echo "topic t$i all"; echo "at 5s publish a t$i every 1s"; done
+    } | tmp/main
+
+- **Right answer:** the report, in seconds. There are 1.1 million deliveries, 2.2 million offers of at most
+  three messages each, and no requests. It takes 1.4 s with gossip off, and 1.1 s with gossip on and all of
+  the same messages on one topic.
+- **What it did:** it gave the report after 75 s. With 5,000 and 10,000 topics it took 4 s and 11 s.
+
+### For the owner to decide
+
+These go on from the list above, and `/` again stands for a new line.
+
+8. **A peer that has turned honest can still miss a new duty.** No document names this one. Here b is lazy
+   from 2s to 3s, and drops its copy for c. c gets the message by way of s, and passes it to b at 22.14s.
+   Though b has been honest for 19 seconds, it sends no receipt, and c dismisses it for missed duties. Add
+   `at 10s cut b c / at 10s restore b c`, and b does send one, and stays. I don't count it as a bug, since b
+   did drop that copy. But README.md says of `honest` just that "they behave again".
+
+       nodes p,s,b,c / topic t all / link p,c s,b 20ms / at 2s slow s 20s / at 2s lazy b
+       at 2.1s publish p t / at 3s honest b
+
+9. **A later `link` line for the same pair is ignored, with no warning** (NOTES.md). This is a natural way to
+   script one slow link, but the message takes 0.020s. With the two `link` lines swapped, it takes 0.200s.
+
+       nodes a,b,c / topic t b,c / link all all 20ms / link b c 200ms / at 2s publish b t
+
+10. **With gossip off, a message at `0s` reaches nobody** (NOTES.md), since meshes start empty. This honest
+    network shows 0.0%, and neither the report nor README.md says why.
+
+        nodes n1..n20 / topic t all / link all all 20ms pick 4 / at 0s publish n1 t
+
+### What I tried
+
+- 50,000 random scripts against a model of the whole network in Python, comparing every line of the report,
+  with `--invitations` and `show`. They had up to 10 nodes and 3 topics, every setting and kind of step, and
+  many tied times. All agreed. The model took the program's lots, and checked that each was allowed. I wrote
+  it after reading the code, so it could share a misreading. Shares were 100%, and latencies were fixed.
+- Chance, which that leaves out: `pick`, lots and latency ranges were even over 3,000 seeds, including
+  negative ones. Lazy and faulty shares from 0% to 100% were right over 100,000 messages.
+- Some 50 spellings of times, ranges and points. The examples cut short at every byte, given twice, in
+  UTF-16, and through a link or a pipe. The report piped back in, and closed input and output. With bare CR
+  line ends, a script that starts with a comment is all comment, and reports 0 nodes.
+- The tables in README.md, which match the program.
+- Size, each in under 30 s: 100,000 nodes in a chain or with `pick 4`, a hub of 60,000 with gossip or that
+  dials them all, a slow hub that recovers, 200,000 `publish` lines, a node that holds ten minutes of
+  packets, an hour of `gossip 1h`, and `show all` of 10,000 nodes 20 times (915 MB).
