@@ -1,11 +1,7 @@
 # Notes
 
 ## Open questions
-- **Should a cut forgive duties?** The ticket says that a cut link goes down as links do today, where a
-  duty stands unless the node that it's owed to disconnects. Nobody disconnects in a cut, so an honest peer
-  would be charged for a copy or an answer that the cut lost, against rule 8. So both ends forgive what
-  isn't overdue on that link, as they would if both had disconnected. A node can't tell a lost answer from
-  a dropped one, so a lazy peer is let off too, if the cut comes by its deadline.
+None.
 
 ## Rules that must always hold
 These hold with gossip on or off.
@@ -59,6 +55,8 @@ These hold with gossip on or off.
 - Disconnecting ends partnerships, and loses the packets on those links. The node that disconnects may be
   charged, and dismissed, for a copy, a request or an answer that was lost on the way. Nothing is owed for
   a copy or a request that was due to leave at that moment or later.
+- A cut forgives what isn't overdue even though that can let a lazy peer off, since a node can't tell a lost
+  answer from a dropped one.
 - Cutting a link that's down already, because an end is offline, forgives nothing. What the offline end
   owed when it disconnected still stands, by rule 9.
 - Rejoining, a refusal or a rejection doesn't end the judging of a former partner, but any dismissal of it
