@@ -995,3 +995,108 @@ test "a cut that names an unknown node is a mistake" with scenarios {
       == CommandResult { exit_code: 1, stderr: "meshes: line 3: there's no node named zed\n" }
   })
 }
+
+fn no_link_warning(line: Int) -> Text {
+  "meshes: line {line}: this makes no link (two nodes keep the first link that they're given)\n"
+}
+
+test "a special link that comes after the general ones gets a warning" with scenarios {
+  input = """
+    nodes a,b,c
+    topic t b,c
+    link all all 20ms
+    link b c 200ms
+    at 2s publish b t
+    run 3s
+    """
+  stdout = """
+    3 nodes, 1 message, 3s
+
+    Coverage
+    topic  receivers  delivered  coverage  median  slowest
+    t      honest           1/1    100.0%  0.020s   0.020s
+
+    Coverage of honest receivers, by time of publishing
+    from  coverage
+      2s    100.0%  ########################################
+
+    Dismissals: none
+
+    """
+  with_tool(() => {
+    expect run_command("", input: input) == CommandResult { stdout, stderr: no_link_warning(4) }
+  })
+}
+
+test "a special link that comes before the general ones is kept" with scenarios {
+  input = """
+    nodes a,b,c
+    topic t b,c
+    link b c 200ms
+    link all all 20ms
+    at 2s publish b t
+    run 3s
+    """
+  stdout = """
+    3 nodes, 1 message, 3s
+
+    Coverage
+    topic  receivers  delivered  coverage  median  slowest
+    t      honest           1/1    100.0%  0.200s   0.200s
+
+    Coverage of honest receivers, by time of publishing
+    from  coverage
+      2s    100.0%  ########################################
+
+    Dismissals: none
+
+    """
+  expect_report("", input, stdout)
+}
+
+test "a link that's given again from its other end gets a warning" with scenarios {
+  input = """
+    nodes a,b
+    topic t all
+    link a b 20ms
+    link b a 20ms
+    at 2s publish b t
+    at 3s show all
+    run 3s
+    """
+  stdout = """
+    2 nodes, 1 message, 3s
+
+    Coverage
+    topic  receivers  delivered  coverage  median  slowest
+    t      honest           1/1    100.0%  0.020s   0.020s
+
+    Coverage of honest receivers, by time of publishing
+    from  coverage
+      2s    100.0%  ########################################
+
+    Dismissals: none
+
+    Neighbors of a at 3s
+    neighbor  score  credit  missed  invalid  firsts  link    meshes
+    b          1.00    1.00    0.00     0.00       1  dialed  in t
+
+    Neighbors of b at 3s
+    neighbor  score  credit  missed  invalid  firsts  link      meshes
+    a          0.00    0.00    0.00     0.00       0  accepted  in t
+
+    """
+  with_tool(() => {
+    expect run_command("", input: input) == CommandResult { stdout, stderr: no_link_warning(4) }
+  })
+}
+
+test "a script with a mistake gets its error, and no warning" with scenarios {
+  with_tool(() => {
+    expect run_command("", input: "nodes a,b\nlink a b 1ms\nlink a b 2ms\nat 2m lazy a")
+      == CommandResult {
+        exit_code: 1,
+        stderr: "meshes: line 4: this is after the run ends, at 60s\n",
+      }
+  })
+}
