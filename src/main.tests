@@ -1100,3 +1100,31 @@ test "a script with a mistake gets its error, and no warning" with scenarios {
       }
   })
 }
+
+type Group = Int where 0 <= it <= 5
+type Pick = Int where 0 <= it <= 2
+type LinkLines = List<(Group, Group, Pick?)> where it.size <= 8
+
+// Counts the ends of links that the report shows.
+fn link_ends(report: Str) -> Int {
+  report.lines().count(row => row.contains(" dialed ") or row.contains(" accepted "))
+}
+
+// The script grows by a line at a time. That leaves the earlier lines' links as they were.
+test "a link line gets a warning just when the network has no more links for it" (
+  link_lines: LinkLines,
+  seed: u8,
+) with scenarios {
+  groups = ["a", "b", "a,b", "c,d", "b,c,d", "all"]
+  with_tool(() => {
+    var input = "nodes a,b,c,d\nat 0s show all\nrun 1ms\n", stderr = "", ends = 0
+    for (from, to, pick) in link_lines {
+      picking = pick.map(count => "pick {count}") else ""
+      input += "# a comment\nlink {groups[from]} {groups[to]} 1ms..9ms {picking}\n"
+      outcome = run_command("--seed {seed}", input: input)
+      if link_ends(outcome.stdout) == ends { stderr += no_link_warning(input.lines().size) }
+      ends = link_ends(outcome.stdout)
+      expect outcome.exit_code == 0 and outcome.stderr == stderr
+    }
+  })
+}
