@@ -25,6 +25,7 @@ These hold with gossip on or off.
     uncut from the time of publishing on.
 13. No packet of any kind crosses a link while it's cut.
 14. A link is up only while it isn't cut and both of its ends are online.
+15. A `link` line gets a warning exactly when it makes no link.
 
 ## Other rules
 - A node doesn't swap a partner merely for being silent, since it can't tell that from a quiet topic.
@@ -51,7 +52,6 @@ These hold with gossip on or off.
 - Disconnecting a slow node drops the packets that it holds, and disconnecting their receiver does too.
 - Packets and heartbeats at the same time go in the order that they were sent or scheduled, even if a
   packet left sooner than planned.
-- Two nodes have at most one link, which is the first that the script gives them.
 - Disconnecting ends partnerships, and loses the packets on those links. The node that disconnects may be
   charged, and dismissed, for a copy, a request or an answer that was lost on the way. Nothing is owed for
   a copy or a request that was due to leave at that moment or later.

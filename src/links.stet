@@ -6,21 +6,29 @@ import ./script { Script, Wiring }
 // One end of a link. The latency is the same in both directions.
 pub data Link { is_dialed: Bool, latency: Duration }
 
-// Returns each node's links, by the peer at the other end. Two nodes have at most one link, and
-// it's the first that the script gives them.
-pub fn wire(script: Script, edit rng: random.Rng) -> List<Map<Peer, Link>> {
-  var links = List.filled(script.nodes.size, Map<Peer, Link>())
+pub data Layout {
+  links: List<Map<Peer, Link>>,  // each node's, by the peer at the other end
+  idle_lines: List<Int>,         // the `link` lines that made no link, in order
+}
+
+// Two nodes have at most one link, and it's the first that the script gives them.
+pub fn wire(script: Script, edit rng: random.Rng) -> Layout {
+  var links = List.filled(script.nodes.size, Map<Peer, Link>()), idle_lines = List<Int>()
   for wiring in script.wirings {
+    var is_idle = true
     for dialer in wiring.dialers {
       for target in new_targets(wiring, dialer, links[Int(dialer)], edit rng) {
         latency = rng.between(wiring.latency.0.micros(), wiring.latency.1.micros()) * 1us
         links[Int(dialer)][target] = Link { is_dialed: true, latency }
         links[Int(target)][dialer] = Link { is_dialed: false, latency }
+        is_idle = false
       }
     }
+
+    if is_idle { idle_lines.push(wiring.line) }
   }
 
-  links
+  Layout { links, idle_lines }
 }
 
 fn new_targets(

@@ -2,7 +2,7 @@ import ./script
 
 fn wired(text: Str, seed: Int = 0) -> List<Map<Peer, Link>> {
   var rng = random.new(seed)
-  wire(script.parse(text), edit rng)
+  wire(script.parse(text), edit rng).links
 }
 
 test "the first link between two nodes stands, and no node is linked to itself" {

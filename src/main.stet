@@ -26,11 +26,18 @@ fn complain(exit_code: u8, message: Str) -> u8 {
   io.report(exit_code, "meshes: {system.unquoted_line(message)}")
 }
 
+fn warn_of_idle_link(line: Int) {
+  io.print_error(
+    "meshes: line {line}: this makes no link (two nodes keep the first link that they're given)"
+  )
+}
+
 fn main() -> u8 {
   options = cli.read<Options>("meshes") catch e { return cli.report(e) }
   text = read_script(options.script) catch e { return complain(2, "{e}") }
   plan = script.parse(text) catch e { return complain(1, "line {e.line}: {e.message}") }
-  output = report.write(plan, network.run(plan, options.seed), options.invitations)
+  history = network.run(plan, options.seed, warn_of_idle_link)
+  output = report.write(plan, history, options.invitations)
   io.with_stdout(add => add(output)) catch e { return complain(3, "the output is incomplete: {e}") }
 
   0

@@ -70,7 +70,7 @@ test "the seed decides the run" with scenarios {
 test "the whole of the seed reaches the network" (seed: Int) with scenarios {
   input = "nodes n1..n9\ntopic t all\nlink all all 1ms..90ms pick 2\nat 2s publish all t\nrun 3s"
   plan = script.parse(input)
-  stdout = report.write(plan, network.run(plan, seed), true)
+  stdout = report.write(plan, network.run(plan, seed, _ => {}), true)
   with_tool(() => {
     expect run_command("--invitations --seed={seed}", input: input) == CommandResult { stdout }
   })

@@ -65,6 +65,7 @@ fn Host.departure(self, now: Duration) -> Duration {
 type Network {
   script: Script,
   hosts: List<Host>,
+  idle_lines: List<Int>,
   rng: random.Rng,
   cuts: Cuts = Cuts(),
   now: Duration = 0s,
@@ -81,24 +82,27 @@ type Network {
   }
 
 // Steps and heartbeats stop at the end of the run, but packets still arrive and are answered.
-pub fn run(script: Script, seed: Int) -> History {
+// Before it starts, `warn` is given each `link` line that made no link.
+pub fn run(script: Script, seed: Int, warn: fn(Int)) -> History {
   // A heartbeat anywhere else could dismiss a partner without that being noted.
   claim never uses Node.heartbeat except [Network.beat]
 
   var network = Network(script, seed)
+  for line in network.idle_lines { warn(line) }
   while network.advance() {}
   take network.history
 }
 
 fn Network.new(script: Script, seed: Int) -> Network {
   var rng = random.new(seed), hosts = List<Host>()
-  for number, own_links in links.wire(script, edit rng) {
+  layout = links.wire(script, edit rng)
+  for number, own_links in layout.links {
     topics = Set.of(script.topics_of(Peer(number)))
     node = Node(script.tuning, topics, random.stream(seed, number + 1))
     hosts.push(Host { node, links: own_links })
   }
 
-  var network = Network { script, hosts, rng }
+  var network = Network { script, hosts, idle_lines: layout.idle_lines, rng }
   for index, step in script.steps { network.schedule(step.at, :step(index)) }
   for number in 0..script.nodes.size {
     peer = Peer(number)

@@ -1,6 +1,8 @@
 import ./script
 
-fn played(text: Str, seed: Int = 1) -> History { run(script.parse(text), seed) }
+fn played(text: Str, seed: Int = 1) -> History {
+  run(script.parse(text), seed, _ => {})
+}
 
 fn delays(publication: Publication) -> List<Duration?> {
   publication.audience.map((_, listener) => listener.delay)

@@ -14,6 +14,7 @@ pub data Script {
 
 // Each dialer dials all of the targets, or `pick` of them at random.
 pub data Wiring {
+  line: Int,
   dialers: List<Peer>,
   targets: List<Peer>,
   latency: (Duration, Duration),
@@ -78,8 +79,9 @@ fn Script.add_line(edit self, line: Int, parts: [Str]) {
     [] => {}
     ["nodes", list] => @add_nodes(list)
     ["topic", name, list] => @add_topic(name, list)
-    ["link", from, to, latency] => @add_wiring(from, to, latency, none)
-    ["link", from, to, latency, "pick", count] => @add_wiring(from, to, latency, words.count(count))
+    ["link", from, to, latency] => @add_wiring(line, from, to, latency, none)
+    ["link", from, to, latency, "pick", count] =>
+      @add_wiring(line, from, to, latency, words.count(count))
     ["set", name, value] => apply_setting(edit @tuning, name, value)
     ["run", length] => @length = words.period(length)
     ["at", time, verb, list, ..] => {
@@ -110,10 +112,10 @@ fn Script.add_topic(edit self, name: Str, list: Str) {
   @topics[words.name(name)] = subscribers
 }
 
-fn Script.add_wiring(edit self, from: Str, to: Str, latency: Str, pick: Size?) {
+fn Script.add_wiring(edit self, line: Int, from: Str, to: Str, latency: Str, pick: Size?) {
   dialers = @peers(from)
   targets = @peers(to)
-  @wirings.push(Wiring { dialers, targets, latency: words.duration_range(latency), pick })
+  @wirings.push(Wiring { line, dialers, targets, latency: words.duration_range(latency), pick })
 }
 
 // A node that's listed twice counts once.

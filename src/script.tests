@@ -27,8 +27,14 @@ test "reads every kind of line" {
   expect script.nodes.keys() == ["ann", "n1", "n2"] and script.length == 90s
   expect script.topic_name(Topic(1)) == "sport"
   expect script.subscribers(Topic(1)).keys() == [Peer(1), Peer(2)]
-  expect script.wirings[0]
-    == Wiring { dialers: [Peer(0)], targets: [Peer(1), Peer(2)], latency: (20ms, 20ms), pick: none }
+  expect script.wirings[0] == Wiring {
+    line: 5,
+    dialers: [Peer(0)],
+    targets: [Peer(1), Peer(2)],
+    latency: (20ms, 20ms),
+    pick: none,
+  }
+
   expect script.wirings[1].latency == (10ms, 30ms) and script.wirings[1].pick == 2
   expect script.steps[4]
     == Step { line: 12, at: 3s, nodes: [Peer(0), Peer(1)], action: :behave(:slow(800ms)) }

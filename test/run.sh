@@ -48,6 +48,13 @@ for second in 5 6 7 8; do expect_line out "^ +${second}s +40.0%"; done
 expect_exit 0 "$PROGRAM" healed.mesh
 expect_line out '^news +honest +50/50 +100.0% +12 +0.020s +4.060s$'
 
+# A warning that can't be written changes nothing either.
+printf 'nodes a,b\nlink a b 1ms\nlink b a 2ms\n' > twice.mesh
+expect_exit 0 "$PROGRAM" twice.mesh
+expect_line err '^meshes: line 3: this makes no link '
+"$PROGRAM" twice.mesh > unwarned 2> /dev/full
+cmp out unwarned
+
 printf 'nodes a\nnodes \377\n' > wrong.mesh
 expect_exit 1 "$PROGRAM" wrong.mesh
 expect_line err 'line 2: expected a name'
