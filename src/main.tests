@@ -1128,3 +1128,41 @@ test "a link line gets a warning just when the network has no more links for it"
     }
   })
 }
+
+test "a message goes to partners in the order of their links, whichever joined first"
+    with scenarios {
+  input = """
+    nodes p,x,y,z
+    topic t all
+    link p y,x 20ms
+    link z x,y 20ms
+    link x y 20ms
+    link p z 200ms
+    at 0s cut p y
+    at 2s restore p y
+    at 4100ms publish p t every 100ms until 4500ms
+    at 5s show z
+    run 5s
+    """
+  stdout = """
+    4 nodes, 5 messages, 5s
+
+    Coverage
+    topic  receivers  delivered  coverage  median  slowest
+    t      honest         15/15    100.0%  0.020s   0.040s
+
+    Coverage of honest receivers, by time of publishing
+    from  coverage
+      4s    100.0%  ########################################
+
+    Dismissals: none
+
+    Neighbors of z at 5s
+    neighbor  score  credit  missed  invalid  firsts  link      meshes
+    p          0.00    0.00    0.00     0.00       0  accepted  in t
+    x          0.00    0.00    0.00     0.00       0  dialed    in t
+    y          4.75    4.75    0.00     0.00       5  dialed    in t
+
+    """
+  expect_report("", input, stdout)
+}
