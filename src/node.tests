@@ -305,35 +305,65 @@ test "a node asks for what it lacks, unless the neighbor owes that or has a nega
   expect node.requests(Peer(2), offered) == []
 }
 
-type Deed = invite | reject | answer | repeat | spoil | offer | request | reconnect
+// All that can happen to a node between its heartbeats, apart from its own disconnecting.
+type Deed =
+  | invite
+  | reject
+  | publish
+  | deliver
+  | answer
+  | repeat
+  | spoil
+  | offer
+  | request
+  | hasten
+  | reconnect
+  | cut
+
+// The node has to have published message 0. Each peer has a fresh message of its own.
+fn Node.undergo(edit self, deed: Deed, peer: Peer, topic: Topic) {
+  known = Message { id: MessageId(0), topic: news, is_valid: true }
+  fresh = Message { id: MessageId(1 + Int(peer)), topic, is_valid: true }
+  match deed {
+    :invite => _ = @receive_invitation(peer, topic, 1s)
+    :reject => @receive_rejection(peer, topic, 1s)
+    :publish => _ = @publish(fresh.id, topic, 1s)
+    :deliver => _ = @receive_message(peer, fresh, 1s)
+    :answer => @receive_receipt(peer, known.id, 1s)
+    :repeat => _ = @receive_message(peer, known, 1s)
+    :spoil => _ = @receive_message(peer, Message { ..known, is_valid: false }, 1s)
+    :offer => _ = @requests(peer, [known.id, fresh.id])
+    :request => @record_sent(peer, @answer(known.id).id, 1s)
+    :hasten => @record_hastened(peer, known.id, 1s)
+    :reconnect => {
+      @disconnect(peer, 1s)
+      @connect(peer, subscriber(false))
+    }
+    :cut => {
+      @disconnect(peer, 1s)
+      @forgive_neighbor(peer, 1s)
+    }
+  }
+}
 
 // This takes well under a second, and minutes if the node goes through its neighbors each time.
-test "what one neighbor does costs no more for there being many others" {
+test "a message, or what one neighbor does, costs no more for there being many neighbors" {
   set_time_limit(120s)
   deed = each(Deed.all)
+  first_partners: List<Int> = each([], [5, 99_999, 50_000])
   partners = tasks.isolated(limits: tasks.Limits { cpu: :total(10s) }, () => {
     var node = node_with(100_000)
-    _ = node.publish(MessageId(7), news, 0s)
-    for peer in node.neighbors.keys() {
-      match deed {
-        :invite => _ = node.receive_invitation(peer, news, 1s)
-        :reject => node.receive_rejection(peer, news, 1s)
-        :answer => node.receive_receipt(peer, MessageId(7), 1s)
-        :repeat => _ = node.receive_message(peer, valid(7), 1s)
-        :spoil => _ = node.receive_message(peer, rubbish(7), 1s)
-        :offer => _ = node.requests(peer, [MessageId(7), MessageId(8)])
-        :request => node.record_sent(peer, node.answer(MessageId(7)).id, 1s)
-        :reconnect => {
-          node.disconnect(peer, 1s)
-          node.connect(peer, subscriber(false))
-        }
-      }
-    }
-
+    node.accept_all(first_partners)
+    _ = node.publish(MessageId(0), news, 0s)
+    for peer in node.neighbors.keys() { node.undergo(deed, peer, news) }
     node.mesh().size
   })
 
-  expect partners == if deed == :invite { 6 } else { 0 }
+  expect partners == match deed {
+    :invite => 6
+    :reject | :reconnect | :cut => 0
+    else => first_partners.size
+  }
 }
 
 // A plain model of one neighbor, written from README.md. Points are in hundredths.
