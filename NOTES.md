@@ -39,6 +39,7 @@ These hold with gossip on or off.
 - An overdue duty is open until a heartbeat charges it, so its neighbor isn't asked for that message meanwhile.
 - A score counts when an offer or a request is made. One that a slow node holds still leaves if the
   neighbor's score has turned negative meanwhile.
+- A message goes to a node's partners in the order that their links were made, whichever joined first.
 - Offers go out topic by topic, in the order that the topics were declared and the links were made.
 - A copy that's passed on from a fetched one doesn't count as `fetched`. An answer that's late does.
 - Coverage counts every subscriber but the publisher, under the role that it had when the message was

@@ -313,7 +313,7 @@ fn Node.admit(edit self, peer: Peer, topic: Topic, now: Duration) {
     == own_count(old @neighbors, topic) + Int((old @neighbors)[peer].is_dialed())
 
   @neighbors[peer].admit(topic, now)
-  @mesh_sizes.increment(topic)
+  @meshes.add(topic, position_of(@neighbors, peer))
 }
 
 // Returns the neighbors that could be invited.

@@ -4,6 +4,7 @@ import ./ids { Peer, Topic }
 import ./neighbor { Neighbor, has_waited }
 import ./node { Dismissal, Invitation, Reason }
 import ./reputation { Reputation, exact_score }
+import ./roster { Roster }
 import ./tuning { Tuning }
 
 pub type Neighbors = Map<Peer, Neighbor>
@@ -19,6 +20,16 @@ pub spec fn partner_count(neighbors: Neighbors, topic: Topic) -> Int {
 // Counts the partners that the node chose itself.
 pub spec fn own_count(neighbors: Neighbors, topic: Topic) -> Int {
   neighbors.count((_, one) => one.is_partner(topic) and one.is_dialed())
+}
+
+// The roster has each topic's partners, and nobody else.
+pub spec fn lists_partners(meshes: Roster, neighbors: Neighbors) -> Bool {
+  every topic: Topic {
+    every at: Int {
+      meshes.positions(topic).has(at)
+        == (0 <= at < neighbors.size and neighbors.value_at(at).is_partner(topic))
+    }
+  }
 }
 
 // It isn't a partner, and only its score could stand in the way of inviting it.

@@ -11,14 +11,15 @@ import ./mending {
 import ./mesh {
   Neighbors, changes_only_place, changes_only_record, has_no_negative_partner, has_no_verdict_due,
   lets_none_off, was_judged, is_available, is_in_mesh, is_left_out, is_mended, is_owed_only_overdue,
-  is_true_reason, is_truthful, lists_joiners, lists_leavers, own_count, partner_count,
-  was_overcrowded,
+  is_true_reason, is_truthful, lists_joiners, lists_leavers, lists_partners, own_count,
+  partner_count, was_overcrowded,
 }
 import ./neighbor {
   Connection, Neighbor, Refusal, admits_fairly, ages_judging, ages_once, answers_duty, has_waited,
   is_in_good_standing, keeps_account, keeps_penalties, keeps_waits,
 }
 import ./reputation { Reputation, exact_score }
+import ./roster { Roster }
 import ./selection { Candidate, Selection, count_dialed, select }
 import ./tuning { Points, Tuning }
 
@@ -27,12 +28,10 @@ pub type Node {
   pub readonly topics: Set<Topic>,
   pub readonly neighbors: Map<Peer, Neighbor> = Map(),  // including those that have disconnected
   pub readonly seen: Map<MessageId, Sighting> = Map(),  // valid messages, oldest first
-  mesh_sizes: Map<Topic, Int> = Map(),  // saves counting the partners at every invitation
+  meshes: Roster = Roster(),
   rng: random.Rng,
 }
-  claim every topic: Topic {
-    (@mesh_sizes.get(topic) else 0) == partner_count(@neighbors, topic)
-  }
+  claim lists_partners(@meshes, @neighbors)
 
   // No neighbor is forgotten, and nothing shortens a waiting period.
   claim every method {
@@ -217,11 +216,9 @@ pub fn Node.disconnect(edit self, peer: Peer, now: Duration) {
       == if deadline is some(due) and has_left(due, now, @tuning) { deadline } else { none }
   }
 
+  position = position_of(@neighbors, peer)
   edit neighbor = @neighbors[peer]
-  for topic, edit size in @mesh_sizes {
-    if neighbor.is_partner(topic) { size -= 1 }
-  }
-
+  for topic, _ in neighbor.partner_since { @meshes.remove(topic, position) }
   neighbor.disconnect(judged_until: now + @tuning.deadline)
   neighbor.withdraw_duties(now + @tuning.deadline)
 }
@@ -276,15 +273,14 @@ pub fn Node.partners(self, topic: Topic) -> List<Candidate> {
   claim result.size == partner_count(@neighbors, topic)
   claim result.count(one => one.is_dialed) == own_count(@neighbors, topic)
 
-  partners = @neighbors.filter_map((peer, neighbor) => {
-    if neighbor.is_partner(topic) { as_candidate(peer, neighbor) } else { none }
-  })
+  @meshes.positions(topic).map(at => as_candidate(@neighbors.key_at(at), @neighbors.value_at(at)))
+}
 
-  spec records = @neighbors.entry_list().filter(entry => entry.value.is_partner(topic))
-  prove partners.size == records.size
-  prove every i in 0..records.size { partners[i].is_dialed == records[i].value.is_dialed() }
-  prove partners.count(one => one.is_dialed) == records.count(entry => entry.value.is_dialed())
-  partners
+// Returns the partners without reading their scores, which sending a message has no use for.
+fn Node.mesh_peers(self, topic: Topic) -> List<Peer> {
+  claim every peer: Peer { result.has(peer) == is_in_mesh(@neighbors, peer, topic) }
+
+  @meshes.positions(topic).map(at => @neighbors.key_at(at))
 }
 
 spec fn describes(candidate: Candidate, neighbor: Neighbor) -> Bool {
@@ -305,7 +301,7 @@ pub fn Node.publish(edit self, id: MessageId, topic: Topic, now: Duration) -> Li
   claim every peer: Peer { result.has(peer) == is_in_mesh(@neighbors, peer, topic) }
 
   @seen[id] = Sighting { topic, at: now }
-  @partners(topic).map(partner => partner.peer)
+  @mesh_peers(topic)
 }
 
 pub fn Node.receive_message(edit self, from: Peer, message: Message, now: Duration) -> Reception {
@@ -366,7 +362,7 @@ pub fn Node.receive_message(edit self, from: Peer, message: Message, now: Durati
 
   sender.reward_first(@tuning)
   @seen[message.id] = Sighting { topic: message.topic, at: now }
-  :first(@partners(message.topic).map(partner => partner.peer).filter(peer => peer != from))
+  :first(@mesh_peers(message.topic).filter(peer => peer != from))
 }
 
 // Rubbish costs its penalty, a first delivery earns its credit, and nothing else moves.
@@ -467,7 +463,7 @@ fn Node.refusal(self, peer: Peer, topic: Topic, now: Duration) -> Refusal? {
 
   neighbor = @neighbors[peer]
   if neighbor.refusal(topic, now) is some(refusal) { return refusal }
-  is_full = (@mesh_sizes.get(topic) else 0) >= @tuning.mesh_max
+  is_full = @meshes.positions(topic).size >= @tuning.mesh_max
   if is_full and not neighbor.is_dialed() { return :mesh_full }
   none
 }
@@ -483,7 +479,10 @@ pub fn Node.receive_rejection(edit self, from: Peer, topic: Topic, now: Duration
 
 // Takes the neighbor out of the topic's mesh, if it's there, and starts a full wait.
 fn Node.keep_out(edit self, peer: Peer, topic: Topic, now: Duration) {
-  edit neighbor = @neighbors[peer]
-  if neighbor.is_partner(topic) { @mesh_sizes[topic] -= 1 }
-  neighbor.keep_out(topic, now + @tuning.wait)
+  @meshes.remove(topic, position_of(@neighbors, peer))
+  @neighbors[peer].keep_out(topic, now + @tuning.wait)
+}
+
+fn position_of(neighbors: Neighbors, peer: Peer) -> Int {
+  neighbors.position(peer) else panic("a peer has to connect before it does anything else")
 }

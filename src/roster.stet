@@ -1,0 +1,34 @@
+// Lists some of a node's neighbors for each topic, so that work on one topic needn't go through the
+// others. A neighbor goes by its position among the node's records, which never changes.
+import ./ids { Topic }
+
+pub type Roster { by_topic: Map<Topic, List<Int>> = Map() }
+  claim every _, positions in @by_topic { is_ascending(positions) }
+
+pub spec fn is_ascending(positions: [Int]) -> Bool {
+  every later in 0..positions.size {
+    every earlier in 0..later { positions[earlier] < positions[later] }
+  }
+}
+
+pub fn Roster.new() -> Roster { Roster {} }
+
+// These are in the order that the node met its neighbors, whichever was listed first. Packets are
+// sent and lots are drawn in that order.
+pub fn Roster.positions(self, topic: Topic) -> [Int] {
+  claim is_ascending(result)
+
+  if @by_topic.get(topic) is some(positions) { positions } else { [] }
+}
+
+pub fn Roster.add(edit self, topic: Topic, position: Int) {
+  edit positions = @by_topic.get_or_insert(topic, [])
+  at = positions.partition_point(other => other < position)
+  if positions.get(at) != position { positions.insert(at, position) }
+}
+
+pub fn Roster.remove(edit self, topic: Topic, position: Int) {
+  edit positions = @by_topic.get(topic) else return
+  at = positions.partition_point(other => other < position)
+  if positions.get(at) == position { _ = positions.remove(at) }
+}
