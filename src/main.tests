@@ -1166,3 +1166,50 @@ test "a message goes to partners in the order of their links, whichever joined f
     """
   expect_report("", input, stdout)
 }
+
+test "separate pairs keep to their own topics, whatever the order that those were declared in"
+    with scenarios {
+  input = """
+    nodes a1,a2,a3,b1,b2,b3
+    link a1 b1 10ms
+    link a2 b2 20ms
+    link a3 b3 30ms
+    link b1 b2 5ms
+    topic t3 b3,a3
+    topic t1 a1,b1
+    topic t2 a2,b2
+    at 2s publish a1 t1
+    at 2s publish a2 t2
+    at 2s publish a3 t3
+    at 3s show b1
+    run 3s
+    """
+  stdout = """
+    6 nodes, 3 messages, 3s
+
+    Coverage
+    topic  receivers  delivered  coverage  median  slowest
+    t3     honest           1/1    100.0%  0.030s   0.030s
+    t1     honest           1/1    100.0%  0.010s   0.010s
+    t2     honest           1/1    100.0%  0.020s   0.020s
+
+    Coverage of honest receivers, by time of publishing
+    from  coverage
+      2s    100.0%  ########################################
+
+    Dismissals: none
+
+    Invitations and refusals
+      time  node  decision  neighbor  topic  grounds
+    0.000s  a1    invited   b1        t1     score 0.00
+    0.166s  a2    invited   b2        t2     score 0.00
+    0.333s  a3    invited   b3        t3     score 0.00
+
+    Neighbors of b1 at 3s
+    neighbor  score  credit  missed  invalid  firsts  link      meshes
+    a1         0.95    0.95    0.00     0.00       1  accepted  in t1
+    b2         0.00    0.00    0.00     0.00       0  dialed    -
+
+    """
+  expect_report("--invitations", input, stdout)
+}

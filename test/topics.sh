@@ -1,0 +1,19 @@
+#!/bin/sh
+# Runs scripts with many topics. Each takes seconds, unless the work for one topic or one node goes
+# through all of the others.
+set -eu
+
+# Checks that the given number of topics each made the given number of deliveries, and missed none.
+expect_deliveries() {
+  [ "$(grep -cE "^t[0-9]+ +honest +$2/$2 +100.0% " out)" = "$1" ]
+  grep -qx 'Dismissals: none' out
+}
+
+# Separate pairs.
+{
+  echo 'nodes a1..a100000,b1..b100000'
+  seq 100000 | sed 's/.*/link a& b& 20ms\ntopic t& a&,b&\nat 5s publish a& t&/'
+} > pairs.mesh
+
+timeout 60 "$PROGRAM" pairs.mesh > out
+expect_deliveries 100000 1
