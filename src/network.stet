@@ -96,10 +96,9 @@ pub fn run(script: Script, seed: Int, warn: fn(Int)) -> History {
 fn Network.new(script: Script, seed: Int) -> Network {
   var rng = random.new(seed), hosts = List<Host>()
   layout = links.wire(script, edit rng)
-  for number, own_links in layout.links {
-    topics = Set.of(script.topics_of(Peer(number)))
+  for number, topics in script.subscriptions() {
     node = Node(script.tuning, topics, random.stream(seed, number + 1))
-    hosts.push(Host { node, links: own_links })
+    hosts.push(Host { node, links: layout.links[number] })
   }
 
   var network = Network { script, hosts, idle_lines: layout.idle_lines, rng }

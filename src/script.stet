@@ -46,10 +46,15 @@ pub fn Script.node_name(self, peer: Peer) -> Str { @nodes.key_at(Int(peer)) }
 pub fn Script.topic_name(self, topic: Topic) -> Str { @topics.key_at(Int(topic)) }
 pub fn Script.subscribers(self, topic: Topic) -> read Set<Peer> { @topics.value_at(Int(topic)) }
 
-pub fn Script.topics_of(self, peer: Peer) -> List<Topic> {
-  List
-    .filled_by(@topics.size, position => Topic(position))
-    .filter(topic => @subscribers(topic).has(peer))
+// Returns each node's topics, in the order that they were declared.
+pub fn Script.subscriptions(self) -> List<Set<Topic>> {
+  var by_node = List.filled(@nodes.size, Set<Topic>())
+  for position in 0..@topics.size {
+    topic = Topic(position)
+    for peer in @subscribers(topic) { by_node[Int(peer)].add(topic) }
+  }
+
+  by_node
 }
 
 pub fn parse(text: Str) -> Script {
