@@ -1213,3 +1213,51 @@ test "separate pairs keep to their own topics, whatever the order that those wer
     """
   expect_report("--invitations", input, stdout)
 }
+
+test "each topic's offer has just its own recent messages" with scenarios {
+  input = """
+    set mesh-size 0
+    set mesh-max 0
+    set mesh-own 0
+    nodes a,b
+    link a b 20ms
+    set gossip 2s
+    topic t1 all
+    topic t2 all
+    topic quiet all
+    topic own a
+    at 1100ms publish a t2 every 1s until 4s
+    at 2200ms publish b t1
+    at 2300ms publish a own
+    at 7s show all
+    run 7s
+    """
+  stdout = """
+    2 nodes, 5 messages, 7s
+
+    Coverage
+    topic  receivers  delivered  coverage  fetched  median  slowest
+    t1     honest           1/1    100.0%        1  0.360s   0.360s
+    t2     honest           3/3    100.0%        3  0.960s   0.960s
+
+    Gossip: 12 offers, 4 requests
+
+    Coverage of honest receivers, by time of publishing
+    from  coverage
+      1s    100.0%  ########################################
+      2s    100.0%  ########################################
+      3s    100.0%  ########################################
+
+    Dismissals: none
+
+    Neighbors of a at 7s
+    neighbor  score  credit  missed  invalid  firsts  link    meshes
+    b          0.80    0.80    0.00     0.00       1  dialed  -
+
+    Neighbors of b at 7s
+    neighbor  score  credit  missed  invalid  firsts  link      meshes
+    a          2.43    2.43    0.00     0.00       3  accepted  -
+
+    """
+  expect_report("", input, stdout)
+}

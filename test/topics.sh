@@ -17,3 +17,13 @@ expect_deliveries() {
 
 timeout 60 "$PROGRAM" pairs.mesh > out
 expect_deliveries 100000 1
+
+# Two nodes that gossip on every topic.
+{
+  printf 'nodes a,b\nlink a b 20ms\nset gossip 3s\n'
+  seq 20000 | sed 's/.*/topic t& all\nat 5s publish a t& every 1s/'
+} > gossip.mesh
+
+timeout 30 "$PROGRAM" gossip.mesh > out
+expect_deliveries 20000 56
+grep -qx 'Gossip: 2,220,000 offers, 0 requests' out
