@@ -1382,3 +1382,8 @@ test "a pair of nodes with a topic costs no more for there being many others" {
   set_time_limit(120s)
   expect_quick(many_topics(20_000, number => ("a{number}", "b{number}")))
 }
+
+test "a topic costs no more for its two nodes having many others" {
+  set_time_limit(120s)
+  expect_quick(many_topics(20_000, _ => ("a", "b")))
+}
