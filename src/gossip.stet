@@ -27,30 +27,36 @@ pub fn Node.offers(self, now: Duration) -> List<Offer> {
     }
   }
 
+  news = @news(now)
   @topics.filter_map(topic => {
-    ids = @news(topic, now)
-    if ids.is_empty() { none } else { Offer { topic, ids, recipients: @recipients(topic) } }
+    ids = try news.get(topic)
+    Offer { topic, ids, recipients: @recipients(topic) }
   })
 }
 
-// Returns the topic's recent messages, oldest first, without going through the older ones.
-fn Node.news(self, topic: Topic, now: Duration) -> List<MessageId> {
-  claim every id in result { is_news(self, id, topic, now) }
+// Returns each topic's recent messages, oldest first, without going through the older ones.
+fn Node.news(self, now: Duration) -> Map<Topic, List<MessageId>> {
+  claim every topic, ids in result {
+    not ids.is_empty() and every id in ids { is_news(self, id, topic, now) }
+  }
+
   claim if is_in_time_order(@seen) {
-    every id, _ in @seen {
-      if is_news(self, id, topic, now) { result.has(id) }
+    every id, sighting in @seen {
+      if is_news(self, id, sighting.topic, now) {
+        result.get(sighting.topic) is some(ids) and ids.has(id)
+      }
     }
   }
 
   var first = @seen.size
   while first > 0 and now - @seen.value_at(first - 1).at < @tuning.gossip { first -= 1 }
 
-  var ids = List<MessageId>()
+  var by_topic = Map<Topic, List<MessageId>>()
   for position in first..@seen.size {
-    if @seen.value_at(position).topic == topic { ids.push(@seen.key_at(position)) }
+    by_topic.get_or_insert(@seen.value_at(position).topic, []).push(@seen.key_at(position))
   }
 
-  ids
+  by_topic
 }
 
 fn Node.recipients(self, topic: Topic) -> List<Peer> {
