@@ -1261,3 +1261,52 @@ test "each topic's offer has just its own recent messages" with scenarios {
     """
   expect_report("", input, stdout)
 }
+
+test "a hub dismisses a bad client from each of that client's topics" with scenarios {
+  input = """
+    nodes hub,n1,n2,n3
+    link n1,n2,n3 hub 20ms
+    topic t1 hub,n1
+    topic t2 hub,n2
+    topic t3 hub,n3
+    topic t4 hub,n2,n3
+    at 2s faulty n2
+    at 2100ms publish n2 t2
+    at 4s publish hub t1
+    at 4s publish hub t2
+    at 4s publish hub t3
+    at 4s publish hub t4
+    at 5s show hub
+    run 5s
+    """
+  stdout = """
+    4 nodes, 5 messages, 5s
+
+    Coverage
+    topic  receivers  delivered  coverage  median  slowest
+    t1     honest           1/1    100.0%  0.020s   0.020s
+    t2     honest           0/1      0.0%       -        -
+    t2     faulty           0/1      0.0%       -        -
+    t3     honest           1/1    100.0%  0.020s   0.020s
+    t4     honest           1/1    100.0%  0.020s   0.020s
+    t4     faulty           0/1      0.0%       -        -
+
+    Coverage of honest receivers, by time of publishing
+    from  coverage
+      2s      0.0%  ........................................
+      4s    100.0%  ########################################
+
+    Dismissals: 2 for invalid messages
+      time  node  dismissed  topic  reason             score  credit  missed  invalid  waits until
+    3.000s  hub   n2         t2     invalid messages  -19.00    0.00    0.00   -19.00      13.000s
+    3.000s  hub   n2         t4     invalid messages  -19.00    0.00    0.00   -19.00      13.000s
+
+    Neighbors of hub at 5s
+    neighbor   score  credit  missed  invalid  firsts  link      meshes
+    n1          0.00    0.00    0.00     0.00       0  accepted  in t1
+    n2        -18.05    0.00    0.00   -18.05       0  accepted  out of t2 until 13.000s, out of t4 until 13.000s
+    n3          0.00    0.00    0.00     0.00       0  accepted  in t3, in t4
+
+    """
+  expect_report("", input, stdout)
+}

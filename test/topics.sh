@@ -27,3 +27,12 @@ expect_deliveries 100000 1
 timeout 30 "$PROGRAM" gossip.mesh > out
 expect_deliveries 20000 56
 grep -qx 'Gossip: 2,220,000 offers, 0 requests' out
+
+# A hub with a topic for each client.
+{
+  printf 'nodes hub,n1..n10000\nlink n1..n10000 hub 20ms\n'
+  seq 10000 | sed 's/.*/topic t& hub,n&\nat 5s publish hub t&/'
+} > hub.mesh
+
+timeout 30 "$PROGRAM" hub.mesh > out
+expect_deliveries 10000 1
