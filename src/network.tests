@@ -1387,3 +1387,8 @@ test "a topic costs no more for its two nodes having many others" {
   set_time_limit(120s)
   expect_quick(many_topics(20_000, _ => ("a", "b")))
 }
+
+test "a client with a topic of its own costs no more for its hub having many others" {
+  set_time_limit(120s)
+  expect_quick(many_topics(10_000, number => ("hub", "n{number}")))
+}

@@ -366,6 +366,26 @@ test "a message, or what one neighbor does, costs no more for there being many n
   }
 }
 
+test "a topic costs no more for there being many others, each with a neighbor of its own" {
+  set_time_limit(120s)
+  deed = each(Deed.all)
+  topics = List.filled_by(30_000, number => Topic(number))
+  offers = tasks.isolated(limits: tasks.Limits { cpu: :total(10s) }, () => {
+    var node = Node(Tuning { gossip: 3s }, Set.of(topics), random.new(0))
+    for number, topic in topics {
+      node.connect(Peer(number), Connection { is_dialed: false, topics: Set.of([topic]) })
+    }
+
+    expect node.heartbeat(0s).invitations.size == topics.size
+    _ = node.publish(MessageId(0), news, 0s)
+    for number, topic in topics { node.undergo(deed, Peer(number), topic) }
+    _ = node.heartbeat(2s)
+    node.offers(2s).size
+  })
+
+  expect offers == if deed is :publish | :deliver { topics.size } else { 1 }
+}
+
 // A plain model of one neighbor, written from README.md. Points are in hundredths.
 data Known {
   is_up: Bool = true,
