@@ -5,8 +5,8 @@ import ./reputation { Reputation, fades_to }
 import ./tuning { Tuning }
 
 pub data Connection {
-  is_dialed: Bool,     // This node chose the neighbor, and not the other way around.
-  topics: Set<Topic>,  // what the neighbor subscribes to
+  is_dialed: Bool,             // This node chose the neighbor, and not the other way around.
+  topics: Frozen<Set<Topic>>,  // what the neighbor subscribes to, shared by all who know it
 }
 
 pub type Neighbor {

@@ -2,7 +2,7 @@ const news = Topic(0)
 const sport = Topic(1)
 
 fn both_topics() -> Connection {
-  Connection { is_dialed: false, topics: Set.of([news, sport]) }
+  Connection { is_dialed: false, topics: Frozen.of(Set.of([news, sport])) }
 }
 
 fn connected() -> Neighbor {

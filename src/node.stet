@@ -25,7 +25,7 @@ import ./tuning { Points, Tuning }
 
 pub type Node {
   pub readonly tuning: Tuning,
-  pub readonly topics: Set<Topic>,
+  pub readonly topics: Frozen<Set<Topic>>,
   pub readonly neighbors: Map<Peer, Neighbor> = Map(),  // including those that have disconnected
   pub readonly seen: Map<MessageId, Sighting> = Map(),  // valid messages, oldest first
   meshes: Roster = Roster(),
@@ -180,9 +180,9 @@ pub data Dismissal {
 pub data Upkeep { invitations: List<Invitation> = [], dismissals: List<Dismissal> = [] }
 
 pub fn Node.new(tuning: Tuning, take topics: Set<Topic>, rng: random.Rng) -> Node {
-  claim result.tuning == tuning and identical(result.topics, old topics)
+  claim result.tuning == tuning and identical(result.topics.value, old topics)
 
-  Node { tuning, topics, rng }
+  Node { tuning, topics: Frozen.of(topics), rng }
 }
 
 pub fn Node.connect(edit self, peer: Peer, take connection: Connection) {

@@ -4,7 +4,7 @@ const news = Topic(0)
 const sport = Topic(1)
 
 fn subscriber(is_dialed: Bool) -> Connection {
-  Connection { is_dialed, topics: Set.of([news, sport]) }
+  Connection { is_dialed, topics: Frozen.of(Set.of([news, sport])) }
 }
 
 // A node that subscribes to news. It dialed the neighbors whose numbers are below `dialed`.
@@ -289,7 +289,7 @@ test "an offer goes to partners and those who wait, but not to a negative score 
   node.receive_rejection(Peer(1), news, 0s)
   _ = node.receive_message(Peer(2), rubbish(7), 0s)
   node.disconnect(Peer(3), 0s)
-  node.connect(Peer(4), Connection { is_dialed: false, topics: Set.of([sport]) })
+  node.connect(Peer(4), Connection { is_dialed: false, topics: Frozen.of(Set.of([sport])) })
   _ = node.receive_message(Peer(5), valid(7), 0s)
   expect node.offers(1s).map(offer => offer.recipients) == [[Peer(0), Peer(1), Peer(5)]]
 }
@@ -373,7 +373,10 @@ test "a topic costs no more for there being many others, each with a neighbor of
   offers = tasks.isolated(limits: tasks.Limits { cpu: :total(10s) }, () => {
     var node = Node(Tuning { gossip: 3s }, Set.of(topics), random.new(0))
     for number, topic in topics {
-      node.connect(Peer(number), Connection { is_dialed: false, topics: Set.of([topic]) })
+      node.connect(Peer(number), Connection {
+        is_dialed: false,
+        topics: Frozen.of(Set.of([topic])),
+      })
     }
 
     expect node.heartbeat(0s).invitations.size == topics.size
