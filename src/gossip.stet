@@ -60,10 +60,13 @@ fn Node.news(self, now: Duration) -> Map<Topic, List<MessageId>> {
 }
 
 fn Node.recipients(self, topic: Topic) -> List<Peer> {
+  proved require @topics.has(topic)
   claim every peer: Peer { result.has(peer) == is_told(@neighbors, peer, topic) }
 
-  @neighbors.filter_map((peer, neighbor) => {
-    if neighbor.shares(topic) and not neighbor.reputation.is_negative() { peer } else { none }
+  @subscribers.positions(topic).filter_map(at => {
+    neighbor = @neighbors.value_at(at)
+    is_eligible = neighbor.shares(topic) and not neighbor.reputation.is_negative()
+    if is_eligible { @neighbors.key_at(at) } else { none }
   })
 }
 

@@ -125,6 +125,7 @@ pub fn Node.heartbeat(edit self, now: Duration) -> Upkeep {
 }
 
 fn Node.mend(edit self, topic: Topic, now: Duration) -> Upkeep {
+  proved require @topics.has(topic)
   claim changes_only_meshes(old @neighbors, @neighbors)
   claim keeps_other_meshes(old @neighbors, @neighbors, topic)
   claim every invitation in result.invitations { was_fair(invitation, old @neighbors, now) }
@@ -168,6 +169,7 @@ fn Node.mend(edit self, topic: Topic, now: Duration) -> Upkeep {
 }
 
 fn Node.dismiss_negative(edit self, topic: Topic, now: Duration) -> List<Dismissal> {
+  proved require @topics.has(topic)
   claim changes_only_meshes(old @neighbors, @neighbors)
   claim keeps_other_meshes(old @neighbors, @neighbors, topic)
   claim is_culled(old @neighbors, @neighbors, topic)
@@ -205,6 +207,7 @@ fn Node.dismiss_negative(edit self, topic: Topic, now: Duration) -> List<Dismiss
 
 // Returns the partners, and the former partners that are still judged.
 fn Node.judged(self, topic: Topic) -> List<Peer> {
+  proved require @topics.has(topic)
   claim every peer in result {
     @neighbors.get(peer) is some(known) and known.is_judged(topic)
   }
@@ -215,7 +218,9 @@ fn Node.judged(self, topic: Topic) -> List<Peer> {
 
   claim result.all_distinct(peer => peer)
 
-  @neighbors.filter_map((peer, neighbor) => if neighbor.is_judged(topic) { peer } else { none })
+  @subscribers.positions(topic).filter_map(at => {
+    if @neighbors.value_at(at).is_judged(topic) { @neighbors.key_at(at) } else { none }
+  })
 }
 
 // Names the larger penalty behind a negative score.
@@ -233,6 +238,7 @@ fn misconduct(reputation: Reputation) -> Reason? {
 
 // An invited neighbor is a partner at once, and stays one unless it refuses.
 fn Node.fill(edit self, topic: Topic, now: Duration) -> List<Invitation> {
+  proved require @topics.has(topic)
   claim changes_only_meshes(old @neighbors, @neighbors)
   claim keeps_other_meshes(old @neighbors, @neighbors, topic)
   claim every invitation in result { was_fair(invitation, old @neighbors, now) }
@@ -240,10 +246,13 @@ fn Node.fill(edit self, topic: Topic, now: Duration) -> List<Invitation> {
   claim lists_joiners(result, old @neighbors, @neighbors, topic)
   claim keeps_judging(old @neighbors, @neighbors, topic)
 
+  candidates = @candidates(topic, now)
+  if candidates.is_empty() { return [] }
+
   partners = @partners(topic)
   places = max(@tuning.mesh_size - partners.size, 0)
   reserved = max(@tuning.mesh_own - count_dialed(partners), 0)
-  selection = select(@candidates(topic, now), places, reserved, edit @rng)
+  selection = select(candidates, places, reserved, edit @rng)
 
   var invitations = List<Invitation>()
   for at, chosen in selection.chosen {
@@ -303,6 +312,7 @@ fn Node.admit(edit self, peer: Peer, topic: Topic, now: Duration) {
   proved require @neighbors.get(peer) is some(known)
     and is_in_good_standing(known, topic, now)
     and not known.is_partner(topic)
+    and known.shares(topic)
   claim changes_only_meshes(old @neighbors, @neighbors)
   claim keeps_other_meshes(old @neighbors, @neighbors, topic)
   claim @neighbors[peer].is_partner(topic)
@@ -318,6 +328,7 @@ fn Node.admit(edit self, peer: Peer, topic: Topic, now: Duration) {
 
 // Returns the neighbors that could be invited.
 fn Node.candidates(self, topic: Topic, now: Duration) -> List<Candidate> {
+  proved require @topics.has(topic)
   claim every one in result {
     @neighbors.get(one.peer) is some(known)
       and is_available(known, topic, now)
@@ -333,9 +344,10 @@ fn Node.candidates(self, topic: Topic, now: Duration) -> List<Candidate> {
 
   claim result.all_distinct(one => one.peer)
 
-  @neighbors.filter_map((peer, neighbor) => {
+  @subscribers.positions(topic).filter_map(at => {
+    neighbor = @neighbors.value_at(at)
     is_eligible = not neighbor.is_partner(topic) and neighbor.refusal(topic, now) is none
-    if is_eligible { as_candidate(peer, neighbor) } else { none }
+    if is_eligible { as_candidate(@neighbors.key_at(at), neighbor) } else { none }
   })
 }
 
@@ -355,9 +367,9 @@ fn Node.trim(edit self, topic: Topic, now: Duration) -> List<Dismissal> {
       or identical(@neighbors[peer], before)
   }
 
-  partners = @partners(topic)
-  if partners.size <= @tuning.mesh_max { return [] }
+  if @meshes.positions(topic).size <= @tuning.mesh_max { return [] }
 
+  partners = @partners(topic)
   spec crowd = partners
   selection = select(partners, @tuning.mesh_size, @tuning.mesh_own, edit @rng)
   var dismissals = List<Dismissal>()

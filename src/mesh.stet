@@ -32,6 +32,21 @@ pub spec fn lists_partners(meshes: Roster, neighbors: Neighbors) -> Bool {
   }
 }
 
+// For each of the topics, the roster has whoever shares it or is judged for it, and maybe others.
+pub spec fn lists_subscribers(
+  subscribers: Roster,
+  neighbors: Neighbors,
+  topics: Set<Topic>,
+) -> Bool {
+  every topic in topics {
+    every at in 0..neighbors.size {
+      if neighbors.value_at(at).shares(topic) or neighbors.value_at(at).is_judged(topic) {
+        subscribers.positions(topic).has(at)
+      }
+    }
+  }
+}
+
 // It isn't a partner, and only its score could stand in the way of inviting it.
 pub spec fn is_available(neighbor: Neighbor, topic: Topic, now: Duration) -> Bool {
   not neighbor.is_partner(topic)

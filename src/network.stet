@@ -96,7 +96,7 @@ pub fn run(script: Script, seed: Int, warn: fn(Int)) -> History {
 fn Network.new(script: Script, seed: Int) -> Network {
   var rng = random.new(seed), hosts = List<Host>()
   layout = links.wire(script, edit rng)
-  for number, topics in script.subscriptions() {
+  for number, topics in take script.subscriptions() {
     node = Node(script.tuning, topics, random.stream(seed, number + 1))
     hosts.push(Host { node, links: layout.links[number] })
   }

@@ -11,8 +11,8 @@ import ./mending {
 import ./mesh {
   Neighbors, changes_only_place, changes_only_record, has_no_negative_partner, has_no_verdict_due,
   lets_none_off, was_judged, is_available, is_in_mesh, is_left_out, is_mended, is_owed_only_overdue,
-  is_true_reason, is_truthful, lists_joiners, lists_leavers, lists_partners, own_count,
-  partner_count, was_overcrowded,
+  is_true_reason, is_truthful, lists_joiners, lists_leavers, lists_partners, lists_subscribers,
+  own_count, partner_count, was_overcrowded,
 }
 import ./neighbor {
   Connection, Neighbor, Refusal, admits_fairly, ages_judging, ages_once, answers_duty, has_waited,
@@ -29,9 +29,11 @@ pub type Node {
   pub readonly neighbors: Map<Peer, Neighbor> = Map(),  // including those that have disconnected
   pub readonly seen: Map<MessageId, Sighting> = Map(),  // valid messages, oldest first
   meshes: Roster = Roster(),
+  subscribers: Roster = Roster(),  // for each of its topics, the neighbors that have ever shared it
   rng: random.Rng,
 }
   claim lists_partners(@meshes, @neighbors)
+  claim lists_subscribers(@subscribers, @neighbors, @topics.value)
 
   // No neighbor is forgotten, and nothing shortens a waiting period.
   claim every method {
@@ -189,7 +191,9 @@ pub fn Node.connect(edit self, peer: Peer, take connection: Connection) {
   claim identical(@neighbors[peer].connection, old connection)
   claim changes_only_record(old @neighbors, @neighbors, peer)
 
-  @neighbors.get_or_insert(peer, Neighbor()).connect(connection)
+  position = @neighbors.position_or_insert(peer, Neighbor())
+  for topic in @topics.intersection(connection.topics.value) { @subscribers.add(topic, position) }
+  @neighbors.value_at(position).connect(connection)
 }
 
 // Copies and requests that were due to leave now or later are dropped with the link.
