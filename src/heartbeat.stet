@@ -182,44 +182,43 @@ fn Node.dismiss_negative(edit self, topic: Topic, now: Duration) -> List<Dismiss
   claim every one in result { was_judged(one, old @neighbors) }
 
   var dismissals = List<Dismissal>()
-  judged = @judged(topic)
-  for at, suspect in judged {
+  culprits = @culprits(topic)
+  for at, culprit in culprits {
     invariant changes_only_meshes(old @neighbors, @neighbors)
     invariant every peer, before in old @neighbors {
       (before.is_judged(topic) and before.reputation.is_negative())
         or identical(@neighbors[peer], before)
     }
 
-    invariant every i in 0..at {
-      not (@neighbors[judged[i]].is_judged(topic)
-        and @neighbors[judged[i]].reputation.is_negative())
-    }
+    invariant every i in 0..at { not @neighbors[culprits[i]].is_judged(topic) }
+    invariant every i in at..culprits.size { @neighbors[culprits[i]].is_judged(topic) }
 
-    invariant every i in at..judged.size { @neighbors[judged[i]].is_judged(topic) }
-
-    if misconduct(@neighbors[suspect].reputation) is some(reason) {
-      dismissals.push(@dismiss(suspect, topic, reason, now))
-    }
+    reason = misconduct(@neighbors[culprit].reputation) else panic("a culprit's score is negative")
+    dismissals.push(@dismiss(culprit, topic, reason, now))
   }
 
   dismissals
 }
 
-// Returns the partners, and the former partners that are still judged.
-fn Node.judged(self, topic: Topic) -> List<Peer> {
+// Returns the partners with negative scores, and such former partners as are still judged.
+fn Node.culprits(self, topic: Topic) -> List<Peer> {
   proved require @topics.has(topic)
   claim every peer in result {
-    @neighbors.get(peer) is some(known) and known.is_judged(topic)
+    @neighbors.get(peer) is some(known)
+      and known.is_judged(topic)
+      and known.reputation.is_negative()
   }
 
   claim every peer, known in @neighbors {
-    if known.is_judged(topic) { result.has(peer) }
+    if known.is_judged(topic) and known.reputation.is_negative() { result.has(peer) }
   }
 
   claim result.all_distinct(peer => peer)
 
   @subscribers.positions(topic).filter_map(at => {
-    if @neighbors.value_at(at).is_judged(topic) { @neighbors.key_at(at) } else { none }
+    neighbor = @neighbors.value_at(at)
+    is_culprit = neighbor.reputation.is_negative() and neighbor.is_judged(topic)
+    if is_culprit { @neighbors.key_at(at) } else { none }
   })
 }
 

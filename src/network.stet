@@ -307,11 +307,11 @@ fn Network.reconnect(edit self, peer: Peer) {
   }
 }
 
-// Tells both ends that their link is up, if it is. That changes nothing if they knew already.
+// Tells both ends that their link is up, if it is and they don't know that already.
 fn Network.bring_up(edit self, a: Peer, b: Peer) {
   claim remembers_all(old @hosts, @hosts, @now, [])
 
-  if @is_up(a, b) {
+  if @is_up(a, b) and @host(a).node.neighbors[b].connection is none {
     @introduce(a, b)
     @introduce(b, a)
   }
