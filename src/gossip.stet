@@ -28,10 +28,18 @@ pub fn Node.offers(self, now: Duration) -> List<Offer> {
   }
 
   news = @news(now)
-  @topics.filter_map(topic => {
+  offers = @topics.filter_map(topic => {
     ids = try news.get(topic)
     Offer { topic, ids, recipients: @recipients(topic) }
   })
+
+  prove every topic in @topics {
+    if news.get(topic) is some(ids) {
+      any offer in offers { offer.topic == topic and offer.ids == ids }
+    }
+  }
+
+  offers
 }
 
 // Returns each topic's recent messages, oldest first, without going through the older ones.
@@ -49,10 +57,23 @@ fn Node.news(self, now: Duration) -> Map<Topic, List<MessageId>> {
   }
 
   var first = @seen.size
-  while first > 0 and now - @seen.value_at(first - 1).at < @tuning.gossip { first -= 1 }
+  while first > 0 and now - @seen.value_at(first - 1).at < @tuning.gossip {
+    invariant every later in first..@seen.size { now - @seen.value_at(later).at < @tuning.gossip }
+
+    first -= 1
+  }
 
   var by_topic = Map<Topic, List<MessageId>>()
   for position in first..@seen.size {
+    invariant every topic, ids in by_topic {
+      not ids.is_empty() and every id in ids { is_news(self, id, topic, now) }
+    }
+
+    invariant every done in first..position {
+      by_topic.get(@seen.value_at(done).topic) is some(ids) and ids.has(@seen.key_at(done))
+    }
+
+    prove is_news(self, @seen.key_at(position), @seen.value_at(position).topic, now)
     by_topic.get_or_insert(@seen.value_at(position).topic, []).push(@seen.key_at(position))
   }
 
@@ -63,7 +84,7 @@ fn Node.recipients(self, topic: Topic) -> List<Peer> {
   proved require @topics.has(topic)
   claim every peer: Peer { result.has(peer) == is_told(@neighbors, peer, topic) }
 
-  @subscribers.positions(topic).filter_map(at => {
+  @concerned(topic).filter_map(at => {
     neighbor = @neighbors.value_at(at)
     is_eligible = neighbor.shares(topic) and not neighbor.reputation.is_negative()
     if is_eligible { @neighbors.key_at(at) } else { none }

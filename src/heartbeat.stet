@@ -215,7 +215,7 @@ fn Node.culprits(self, topic: Topic) -> List<Peer> {
 
   claim result.all_distinct(peer => peer)
 
-  @subscribers.positions(topic).filter_map(at => {
+  @concerned(topic).filter_map(at => {
     neighbor = @neighbors.value_at(at)
     is_culprit = neighbor.reputation.is_negative() and neighbor.is_judged(topic)
     if is_culprit { @neighbors.key_at(at) } else { none }
@@ -343,7 +343,7 @@ fn Node.candidates(self, topic: Topic, now: Duration) -> List<Candidate> {
 
   claim result.all_distinct(one => one.peer)
 
-  @subscribers.positions(topic).filter_map(at => {
+  @concerned(topic).filter_map(at => {
     neighbor = @neighbors.value_at(at)
     is_eligible = not neighbor.is_partner(topic) and neighbor.refusal(topic, now) is none
     if is_eligible { as_candidate(@neighbors.key_at(at), neighbor) } else { none }
@@ -366,6 +366,7 @@ fn Node.trim(edit self, topic: Topic, now: Duration) -> List<Dismissal> {
       or identical(@neighbors[peer], before)
   }
 
+  proof roster_counts_partners(@meshes, @neighbors, topic)
   if @meshes.positions(topic).size <= @tuning.mesh_max { return [] }
 
   partners = @partners(topic)
@@ -436,6 +437,11 @@ fn Node.dismiss(edit self, peer: Peer, topic: Topic, reason: Reason, now: Durati
   prove changes_only_meshes(kept_out, @neighbors)
   prove not @neighbors[peer].is_judged(topic)
   prove every other: Topic { keeps_mesh(kept_out, @neighbors, other) }
+  prove every other: Topic {
+    other == topic
+      or @neighbors[peer].judged_until.get(other) == kept_out[peer].judged_until.get(other)
+  }
+
   prove every other: Topic { other == topic or keeps_judging(kept_out, @neighbors, other) }
   neighbor = @neighbors[peer]
   waits_until = neighbor.waits_until[topic]

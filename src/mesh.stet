@@ -4,7 +4,7 @@ import ./ids { Peer, Topic }
 import ./neighbor { Neighbor, has_waited }
 import ./node { Dismissal, Invitation, Reason }
 import ./reputation { Reputation, exact_score }
-import ./roster { Roster }
+import ./roster { Roster, is_ascending }
 import ./tuning { Tuning }
 
 pub type Neighbors = Map<Peer, Neighbor>
@@ -26,9 +26,51 @@ pub spec fn own_count(neighbors: Neighbors, topic: Topic) -> Int {
 pub spec fn lists_partners(meshes: Roster, neighbors: Neighbors) -> Bool {
   every topic: Topic {
     every at: Int {
-      meshes.positions(topic).has(at)
+      meshes.has(topic, at)
         == (0 <= at < neighbors.size and neighbors.value_at(at).is_partner(topic))
     }
+  }
+}
+
+// So counting the roster's entries counts the partners.
+pub proof fn roster_counts_partners(meshes: Roster, neighbors: Neighbors, topic: Topic) {
+  require lists_partners(meshes, neighbors)
+  claim meshes.positions(topic).size == partner_count(neighbors, topic)
+  claim meshes.positions(topic).count(at => neighbors.value_at(at).is_dialed())
+    == own_count(neighbors, topic)
+
+  prove every at: Int { meshes.positions(topic).has(at) == meshes.has(topic, at) }
+
+  counts_up_to(meshes.positions(topic), neighbors, topic, neighbors.size)
+}
+
+proof fn counts_up_to(positions: [Int], neighbors: Neighbors, topic: Topic, end: Int) {
+  require 0 <= end <= neighbors.size, is_ascending(positions)
+  require every at in positions { 0 <= at < end and neighbors.value_at(at).is_partner(topic) }
+  require every at in 0..end {
+    if neighbors.value_at(at).is_partner(topic) { positions.has(at) }
+  }
+
+  decreases end
+  claim positions.size
+    == neighbors.entry_list()[..end].count(entry => entry.value.is_partner(topic))
+  claim positions.count(at => neighbors.value_at(at).is_dialed())
+    == neighbors.entry_list()[..end]
+      .count(entry => entry.value.is_partner(topic) and entry.value.is_dialed())
+
+  if end == 0 {
+    prove positions.is_empty() by {
+      if not positions.is_empty() { prove positions[0] < 0 }
+    }
+
+    return
+  }
+
+  if neighbors.value_at(end - 1).is_partner(topic) {
+    prove positions[positions.size - 1] == end - 1
+    counts_up_to(positions[..positions.size - 1], neighbors, topic, end - 1)
+  } else {
+    counts_up_to(positions, neighbors, topic, end - 1)
   }
 }
 
@@ -41,10 +83,15 @@ pub spec fn lists_subscribers(
   every topic in topics {
     every at in 0..neighbors.size {
       if neighbors.value_at(at).shares(topic) or neighbors.value_at(at).is_judged(topic) {
-        subscribers.positions(topic).has(at)
+        subscribers.has(topic, at)
       }
     }
   }
+    and every topic: Topic {
+      every at: Int {
+        if subscribers.has(topic, at) { 0 <= at < neighbors.size }
+      }
+    }
 }
 
 // It isn't a partner, and only its score could stand in the way of inviting it.

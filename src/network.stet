@@ -293,7 +293,10 @@ fn Network.take_down(edit self, peer: Peer, other: Peer) {
   claim remembers_all(old @hosts, @hosts, @now, [])
 
   @host(peer).node.disconnect(other, @now)
+  spec halfway = @hosts
+  prove remembers_all(old @hosts, halfway, @now, [])
   @host(other).node.disconnect(peer, @now)
+  proof still_remembers(old @hosts, halfway, @hosts, @now)
 }
 
 fn Network.reconnect(edit self, peer: Peer) {

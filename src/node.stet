@@ -12,7 +12,7 @@ import ./mesh {
   Neighbors, changes_only_place, changes_only_record, has_no_negative_partner, has_no_verdict_due,
   lets_none_off, was_judged, is_available, is_in_mesh, is_left_out, is_mended, is_owed_only_overdue,
   is_true_reason, is_truthful, lists_joiners, lists_leavers, lists_partners, lists_subscribers,
-  own_count, partner_count, was_overcrowded,
+  own_count, partner_count, roster_counts_partners, was_overcrowded,
 }
 import ./neighbor {
   Connection, Neighbor, Refusal, admits_fairly, ages_judging, ages_once, answers_duty, has_waited,
@@ -192,7 +192,19 @@ pub fn Node.connect(edit self, peer: Peer, take connection: Connection) {
   claim changes_only_record(old @neighbors, @neighbors, peer)
 
   position = @neighbors.position_or_insert(peer, Neighbor())
-  for topic in @topics.intersection(connection.topics.value) { @subscribers.add(topic, position) }
+  in_common = @topics.intersection(connection.topics.value)
+  for topic in in_common {
+    invariant every listed: Topic {
+      every at: Int {
+        @subscribers.has(listed, at)
+          == ((old @subscribers).has(listed, at)
+            or (at == position and in_common.has(listed) and not _rest.has(listed)))
+      }
+    }
+
+    @subscribers.add(topic, position)
+  }
+
   @neighbors.value_at(position).connect(connection)
 }
 
@@ -222,7 +234,18 @@ pub fn Node.disconnect(edit self, peer: Peer, now: Duration) {
 
   position = position_of(@neighbors, peer)
   edit neighbor = @neighbors[peer]
-  for topic, _ in neighbor.partner_since { @meshes.remove(topic, position) }
+  for topic, _ in neighbor.partner_since {
+    invariant every listed: Topic {
+      every at: Int {
+        @meshes.has(listed, at)
+          == ((old @meshes).has(listed, at)
+            and not (at == position and neighbor.is_partner(listed) and not _rest.has(listed)))
+      }
+    }
+
+    @meshes.remove(topic, position)
+  }
+
   neighbor.disconnect(judged_until: now + @tuning.deadline)
   neighbor.withdraw_duties(now + @tuning.deadline)
 }
@@ -277,7 +300,18 @@ pub fn Node.partners(self, topic: Topic) -> List<Candidate> {
   claim result.size == partner_count(@neighbors, topic)
   claim result.count(one => one.is_dialed) == own_count(@neighbors, topic)
 
-  @meshes.positions(topic).map(at => as_candidate(@neighbors.key_at(at), @neighbors.value_at(at)))
+  positions = @meshes.positions(topic)
+  partners = positions.map(at => as_candidate(@neighbors.key_at(at), @neighbors.value_at(at)))
+
+  proof roster_counts_partners(@meshes, @neighbors, topic)
+  prove every at: Int { positions.has(at) == @meshes.has(topic, at) }
+  prove every i in 0..positions.size {
+    partners[i].is_dialed == @neighbors.value_at(positions[i]).is_dialed()
+  }
+
+  prove partners.count(one => one.is_dialed)
+    == positions.count(at => @neighbors.value_at(at).is_dialed())
+  partners
 }
 
 // Returns the partners without reading their scores, which sending a message has no use for.
@@ -285,6 +319,28 @@ fn Node.mesh_peers(self, topic: Topic) -> List<Peer> {
   claim every peer: Peer { result.has(peer) == is_in_mesh(@neighbors, peer, topic) }
 
   @meshes.positions(topic).map(at => @neighbors.key_at(at))
+}
+
+// Returns the positions of the only neighbors that the topic can concern.
+fn Node.concerned(self, topic: Topic) -> [Int] {
+  proved require @topics.has(topic)
+  claim every at in result { 0 <= at < @neighbors.size }
+  claim every j in 0..result.size {
+    every i in 0..j { @neighbors.key_at(result[i]) != @neighbors.key_at(result[j]) }
+  }
+
+  claim every peer, known in @neighbors {
+    if known.shares(topic) or known.is_judged(topic) {
+      any at in result {
+        @neighbors.key_at(at) == peer and identical(@neighbors.value_at(at), known)
+      }
+    }
+  }
+
+  positions = @subscribers.positions(topic)
+  prove every at: Int { positions.has(at) == @subscribers.has(topic, at) }
+  prove every at in positions { @subscribers.has(topic, at) }
+  positions
 }
 
 spec fn describes(candidate: Candidate, neighbor: Neighbor) -> Bool {
@@ -467,6 +523,7 @@ fn Node.refusal(self, peer: Peer, topic: Topic, now: Duration) -> Refusal? {
 
   neighbor = @neighbors[peer]
   if neighbor.refusal(topic, now) is some(refusal) { return refusal }
+  proof roster_counts_partners(@meshes, @neighbors, topic)
   is_full = @meshes.positions(topic).size >= @tuning.mesh_max
   if is_full and not neighbor.is_dialed() { return :mesh_full }
   none

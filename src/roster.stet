@@ -21,13 +21,32 @@ pub fn Roster.positions(self, topic: Topic) -> [Int] {
   if @by_topic.get(topic) is some(positions) { positions } else { [] }
 }
 
+pub spec fn Roster.has(self, topic: Topic, position: Int) -> Bool {
+  opaque
+  @positions(topic).has(position)
+}
+
 pub fn Roster.add(edit self, topic: Topic, position: Int) {
+  claim every any_topic: Topic {
+    every other: Int {
+      @has(any_topic, other)
+        == ((old self).has(any_topic, other) or (any_topic == topic and other == position))
+    }
+  }
+
   edit positions = @by_topic.get_or_insert(topic, [])
   at = positions.partition_point(other => other < position)
   if positions.get(at) != position { positions.insert(at, position) }
 }
 
 pub fn Roster.remove(edit self, topic: Topic, position: Int) {
+  claim every any_topic: Topic {
+    every other: Int {
+      @has(any_topic, other)
+        == ((old self).has(any_topic, other) and not (any_topic == topic and other == position))
+    }
+  }
+
   edit positions = @by_topic.get(topic) else return
   at = positions.partition_point(other => other < position)
   if positions.get(at) == position { _ = positions.remove(at) }
