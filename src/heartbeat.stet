@@ -190,6 +190,7 @@ fn Node.dismiss_negative(edit self, topic: Topic, now: Duration) -> List<Dismiss
         or identical(@neighbors[peer], before)
     }
 
+    // Those that have been dismissed are judged no longer, and the rest still are.
     invariant every i in 0..at { not @neighbors[culprits[i]].is_judged(topic) }
     invariant every i in at..culprits.size { @neighbors[culprits[i]].is_judged(topic) }
 

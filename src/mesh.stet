@@ -39,8 +39,6 @@ pub proof fn roster_counts_partners(meshes: Roster, neighbors: Neighbors, topic:
   claim meshes.positions(topic).count(at => neighbors.value_at(at).is_dialed())
     == own_count(neighbors, topic)
 
-  prove every at: Int { meshes.positions(topic).has(at) == meshes.has(topic, at) }
-
   counts_up_to(meshes.positions(topic), neighbors, topic, neighbors.size)
 }
 
@@ -58,16 +56,9 @@ proof fn counts_up_to(positions: [Int], neighbors: Neighbors, topic: Topic, end:
     == neighbors.entry_list()[..end]
       .count(entry => entry.value.is_partner(topic) and entry.value.is_dialed())
 
-  if end == 0 {
-    prove positions.is_empty() by {
-      if not positions.is_empty() { prove positions[0] < 0 }
-    }
-
-    return
-  }
+  if end == 0 { return }
 
   if neighbors.value_at(end - 1).is_partner(topic) {
-    prove positions[positions.size - 1] == end - 1
     counts_up_to(positions[..positions.size - 1], neighbors, topic, end - 1)
   } else {
     counts_up_to(positions, neighbors, topic, end - 1)

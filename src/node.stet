@@ -337,10 +337,7 @@ fn Node.concerned(self, topic: Topic) -> [Int] {
     }
   }
 
-  positions = @subscribers.positions(topic)
-  prove every at: Int { positions.has(at) == @subscribers.has(topic, at) }
-  prove every at in positions { @subscribers.has(topic, at) }
-  positions
+  @subscribers.positions(topic)
 }
 
 spec fn describes(candidate: Candidate, neighbor: Neighbor) -> Bool {
