@@ -1310,3 +1310,271 @@ test "a hub dismisses a bad client from each of that client's topics" with scena
     """
   expect_report("", input, stdout)
 }
+
+test "a node trims a partner that dialed in, to keep a place for one that it dialed"
+    with scenarios {
+  input = """
+    set mesh-size 1
+    set mesh-max 1
+    set mesh-own 1
+    nodes bob,hub,ann
+    topic news all
+    link bob hub 20ms
+    link hub ann 30ms
+    at 2s publish hub news
+    at 3s show hub,bob
+    run 3s
+    """
+  stdout = """
+    3 nodes, 1 message, 3s
+
+    Coverage
+    topic  receivers  delivered  coverage  median  slowest
+    news   honest           1/2     50.0%  0.030s   0.030s
+
+    Coverage of honest receivers, by time of publishing
+    from  coverage
+      2s     50.0%  ####################....................
+
+    Dismissals: 1 for overcrowding
+      time  node  dismissed  topic  reason        score  credit  missed  invalid  waits until
+    0.333s  hub   bob        news   overcrowding   0.00    0.00    0.00     0.00      10.333s
+
+    Invitations and refusals
+      time  node  decision  neighbor  topic  grounds
+    0.000s  bob   invited   hub       news   score 0.00
+    0.333s  hub   invited   ann       news   score 0.00
+
+    Neighbors of hub at 3s
+    neighbor  score  credit  missed  invalid  firsts  link      meshes
+    bob        0.00    0.00    0.00     0.00       0  accepted  out of news until 10.333s
+    ann        0.00    0.00    0.00     0.00       0  dialed    in news
+
+    Neighbors of bob at 3s
+    neighbor  score  credit  missed  invalid  firsts  link    meshes
+    hub        0.00    0.00    0.00     0.00       0  dialed  out of news until 10.353s
+
+    """
+  expect_report("--invitations", input, stdout)
+}
+
+test "credit is capped, so a long good record doesn't pay for rubbish" with scenarios {
+  input = """
+    nodes ann,bob
+    topic news all
+    link ann bob 20ms
+    set credit-cap 3
+    set invalid-penalty 4
+    at 2100ms publish bob news every 100ms until 2700ms
+    at 2800ms faulty bob
+    at 2800ms publish bob news
+    at 3s show ann
+    run 3s
+    """
+  stdout = """
+    2 nodes, 8 messages, 3s
+
+    Coverage
+    topic  receivers  delivered  coverage  median  slowest
+    news   honest           7/8     87.5%  0.020s   0.020s
+
+    Coverage of honest receivers, by time of publishing
+    from  coverage
+      2s     87.5%  ###################################.....
+
+    Dismissals: 1 for invalid messages
+      time  node  dismissed  topic  reason            score  credit  missed  invalid  waits until
+    3.000s  ann   bob        news   invalid messages  -0.95    2.85    0.00    -3.80      13.000s
+
+    Neighbors of ann at 3s
+    neighbor  score  credit  missed  invalid  firsts  link    meshes
+    bob       -1.00    3.00    0.00    -4.00       7  dialed  in news
+
+    """
+  expect_report("", input, stdout)
+}
+
+test "if the two penalties are equal, the reason is invalid messages" with scenarios {
+  input = """
+    nodes ann,bob
+    topic news all
+    link ann bob 20ms
+    set invalid-penalty 2
+    set fade 0%
+    at 2s faulty bob
+    at 2100ms publish bob news
+    at 2200ms lazy bob
+    at 2300ms publish ann news
+    run 4s
+    """
+  stdout = """
+    2 nodes, 2 messages, 4s
+
+    Coverage
+    topic  receivers  delivered  coverage  median  slowest
+    news   honest           0/1      0.0%       -        -
+    news   lazy             1/1    100.0%  0.020s   0.020s
+
+    Coverage of honest receivers, by time of publishing
+    from  coverage
+      2s      0.0%  ........................................
+
+    Dismissals: 1 for invalid messages
+      time  node  dismissed  topic  reason            score  credit  missed  invalid  waits until
+    3.000s  ann   bob        news   invalid messages  -4.00    0.00   -2.00    -2.00      13.000s
+
+    """
+  expect_report("", input, stdout)
+}
+
+test "a slow partner's receipt counts up to the deadline, and not after it" with scenarios {
+  input = """
+    nodes ann,bob,cat,dan
+    topic news ann,bob
+    topic sport cat,dan
+    link ann bob 20ms
+    link cat dan 20ms
+    at 2s slow bob 460ms
+    at 2s slow dan 461ms
+    at 2100ms publish ann news
+    at 2100ms publish cat sport
+    run 4s
+    """
+  stdout = """
+    4 nodes, 2 messages, 4s
+
+    Coverage
+    topic  receivers  delivered  coverage  median  slowest
+    news   slow             1/1    100.0%  0.020s   0.020s
+    sport  slow             1/1    100.0%  0.020s   0.020s
+
+    Coverage of honest receivers, by time of publishing: none
+
+    Dismissals: 1 for missed duties
+      time  node  dismissed  topic  reason         score  credit  missed  invalid  waits until
+    3.500s  cat   dan        sport  missed duties  -2.00    0.00   -2.00     0.00      13.500s
+
+    """
+  expect_report("", input, stdout)
+}
+
+test "a negative score keeps a neighbor out after its wait, until the penalty has faded"
+    with scenarios {
+  input = """
+    nodes ann,bob
+    topic news all
+    link ann bob 20ms
+    set wait 2s
+    set fade 70%
+    at 2s faulty bob
+    at 2100ms publish bob news every 1s
+    at 2200ms honest bob
+    run 12s
+    """
+  stdout = """
+    2 nodes, 10 messages, 12s
+
+    Coverage
+    topic  receivers  delivered  coverage  median  slowest
+    news   honest          1/10     10.0%  0.020s   0.020s
+
+    Coverage of honest receivers, by time of publishing
+    from  coverage
+      2s      0.0%  ........................................
+      3s      0.0%  ........................................
+      4s      0.0%  ........................................
+      5s      0.0%  ........................................
+      6s      0.0%  ........................................
+      7s      0.0%  ........................................
+      8s      0.0%  ........................................
+      9s      0.0%  ........................................
+     10s      0.0%  ........................................
+     11s    100.0%  ########################################
+
+    Dismissals: 1 for invalid messages
+      time  node  dismissed  topic  reason            score  credit  missed  invalid  waits until
+    3.000s  ann   bob        news   invalid messages  -6.00    0.00    0.00    -6.00       5.000s
+
+    Invitations and refusals
+       time  node  decision  neighbor  topic  grounds
+     0.000s  ann   invited   bob       news   score 0.00
+     5.500s  bob   invited   ann       news   score 0.00
+     5.520s  ann   refused   bob       news   negative score
+     8.500s  bob   invited   ann       news   score 0.00
+     8.520s  ann   refused   bob       news   negative score
+    11.000s  ann   invited   bob       news   score 0.00
+
+    """
+  expect_report("--invitations", input, stdout)
+}
+
+test "a message at 0s reaches nobody, and a long run's timeline has longer periods" with scenarios {
+  input = """
+    nodes ann,bob
+    topic news all
+    link ann bob 20ms
+    at 0s publish ann news every 2s until 8s
+    run 60s
+    """
+  stdout = """
+    2 nodes, 5 messages, 60s
+
+    Coverage
+    topic  receivers  delivered  coverage  median  slowest
+    news   honest           4/5     80.0%  0.020s   0.020s
+
+    Coverage of honest receivers, by time of publishing
+    from  coverage
+      0s     50.0%  ####################....................
+      3s    100.0%  ########################################
+      6s    100.0%  ########################################
+
+    Dismissals: none
+
+    """
+  expect_report("", input, stdout)
+}
+
+test "a peer that dropped its copy while lazy can be charged for it after turning honest"
+    with scenarios {
+  input = """
+    nodes p,s,b,c
+    topic t all
+    link p,c s,b 20ms
+    at 2s slow s 20s
+    at 2s lazy b
+    at 2100ms publish p t
+    at 3s honest b
+    run 25s
+    """
+  stdout = """
+    4 nodes, 1 message, 25s
+
+    Coverage
+    topic  receivers  delivered  coverage   median  slowest
+    t      honest           1/1    100.0%  20.040s  20.040s
+    t      lazy             1/1    100.0%   0.020s   0.020s
+    t      slow             1/1    100.0%   0.020s   0.020s
+
+    Coverage of honest receivers, by time of publishing
+    from  coverage
+      2s    100.0%  ########################################
+
+    Dismissals: 3 for missed duties
+       time  node  dismissed  topic  reason         score  credit  missed  invalid  waits until
+     3.000s  p     s          t      missed duties  -2.00    0.00   -2.00     0.00      13.000s
+     3.000s  p     b          t      missed duties  -2.00    0.00   -2.00     0.00      13.000s
+    22.750s  c     b          t      missed duties  -2.00    0.00   -2.00     0.00      32.750s
+
+    """
+  expect_report("", input, stdout)
+}
+
+test "mesh sizes that are out of order are a mistake on the last line that sets one"
+    with scenarios {
+  input = "nodes ann,bob\nset mesh-size 8\nset mesh-max 7\nrun 3s\n"
+  stderr = "meshes: line 3: mesh-own can't be above mesh-size, nor mesh-size above mesh-max\n"
+  with_tool(() => {
+    expect run_command("", input: input) == CommandResult { exit_code: 1, stderr }
+  })
+}
