@@ -1,6 +1,7 @@
 // Runs a script: it carries packets between the nodes, and gives each its heartbeats.
 import random
 import ./cuts { Cuts, is_same_link }
+import ./events { Event, EventQueue, Packet, Scheduled }
 import ./history { Decision, Entry, History, Listener, Publication, Role, Snapshot }
 import ./ids { MessageId, Peer, Topic }
 import ./links { Link }
@@ -9,22 +10,6 @@ import ./neighbor { Connection, keeps_waits }
 import ./node { Dismissal, Message, Node, has_left }
 import ./reputation { exact_score }
 import ./script { Behavior, Script, Step }
-
-type Packet =
-  | message(message: Message, is_answer: Bool)
-  | receipt(MessageId)
-  | invitation(Topic)
-  | rejection(Topic)  // a dismissal, or the refusal of an invitation
-  | offer(Frozen<List<MessageId>>)
-  | request(MessageId)
-
-type Event =
-  | step(index: Int)
-  | departure(Peer)  // Some of what it holds may be due to leave.
-  | arrival(from: Peer, to: Peer, session: Int, packet: Packet)
-  | heartbeat(Peer)
-
-type Scheduled { at: Duration, order: Int, event: Event }
 
 // A packet that's been sent. It takes its place among the events then, whenever it leaves.
 type Outgoing { to: Peer, session: Int, packet: Packet, order: Int, leaves_at: Duration }
@@ -67,10 +52,9 @@ type Network {
   hosts: List<Host>,
   idle_lines: List<Int>,
   rng: random.Rng,
+  queue: EventQueue,
   cuts: Cuts = Cuts(),
   now: Duration = 0s,
-  queue: Heap<Scheduled> = Heap(),
-  scheduled_count: Int = 0,
   history: History = History {},
 }
   // Nothing that's been noted for the report is changed or lost.
@@ -101,8 +85,15 @@ fn Network.new(script: Script, seed: Int) -> Network {
     hosts.push(Host { node, links: layout.links[number] })
   }
 
-  var network = Network { script, hosts, idle_lines: layout.idle_lines, rng }
-  for index, step in script.steps { network.schedule(step.at, :step(index)) }
+  var network = Network {
+    script,
+    hosts,
+    idle_lines: layout.idle_lines,
+    rng,
+    queue: EventQueue(script.steps.size),
+  }
+
+  for index, step in script.steps { network.queue.schedule(step.at, :step(index)) }
   for number in 0..script.nodes.size {
     peer = Peer(number)
     for other in network.host(peer).links.keys() { network.introduce(peer, other) }
@@ -111,7 +102,7 @@ fn Network.new(script: Script, seed: Int) -> Network {
     // once.
     micros = script.tuning.heartbeat.micros().mul_div(number, script.nodes.size, :floor) else never
     first_beat = micros * 1us
-    if first_beat <= script.length { network.schedule(first_beat, :heartbeat(peer)) }
+    if first_beat <= script.length { network.queue.schedule(first_beat, :heartbeat(peer)) }
   }
 
   network
@@ -126,33 +117,13 @@ fn Network.introduce(edit self, peer: Peer, other: Peer) {
   @host(peer).node.connect(other, connection)
 }
 
-// At any one time, the script's steps come first, in the order of their lines. The other events
-// follow in the order that they were scheduled, so packets on a link never pass each other. A
-// departure only queues arrivals, so it goes ahead of them all.
-fn Network.schedule(edit self, at: Duration, event: Event) {
-  order = match event {
-    :departure(_) => -1
-    :step(index) => index
-    else => @next_order()
-  }
-
-  @queue.push(Scheduled { at, order, event }, is_earlier)
-}
-
-fn Network.next_order(edit self) -> Int {
-  @scheduled_count += 1
-  @script.steps.size + @scheduled_count
-}
-
-fn is_earlier(a: Scheduled, b: Scheduled) -> Bool { (a.at, a.order) < (b.at, b.order) }
-
 fn Network.schedule_again(edit self, event: Event, interval: Duration, until: Duration) {
-  if interval <= min(until, @script.length) - @now { @schedule(@now + interval, event) }
+  if interval <= min(until, @script.length) - @now { @queue.schedule(@now + interval, event) }
 }
 
 // Handles the next event. Returns false if there's none left.
 fn Network.advance(edit self) -> Bool {
-  next = @queue.pop(is_earlier) else return false
+  next = @queue.pop() else return false
   @now = next.at
   match next.event {
     :step(index) => @take_step(index, @script.steps[index])
@@ -221,7 +192,7 @@ fn Network.behave(edit self, peer: Peer, behavior: Behavior) {
     }
   }
 
-  if not host.held.is_empty() { @schedule(latest, :departure(peer)) }
+  if not host.held.is_empty() { @queue.schedule(latest, :departure(peer)) }
 }
 
 // Each node has the same scores and waits for the neighbors that it knew, and no new duties for
@@ -559,14 +530,17 @@ fn Network.send(edit self, from: Peer, to: Peer, packet: Packet) {
 
   session = @session(from, to) else panic("nothing is sent on a link that's down")
   leaves_at = @host(from).departure(@now)
-  outgoing = Outgoing { to, session, packet, order: @next_order(), leaves_at }
+  outgoing = Outgoing { to, session, packet, order: @queue.next_order(), leaves_at }
   if leaves_at == @now {
     @transmit(from, outgoing)
     return
   }
 
   // Packets that leave together share one departure.
-  if @host(from).held.last()?.leaves_at != leaves_at { @schedule(leaves_at, :departure(from)) }
+  if @host(from).held.last()?.leaves_at != leaves_at {
+    @queue.schedule(leaves_at, :departure(from))
+  }
+
   @host(from).held.push_back(outgoing)
 }
 
@@ -585,7 +559,7 @@ fn Network.release(edit self, peer: Peer) {
 fn Network.transmit(edit self, from: Peer, outgoing: Outgoing) {
   at = outgoing.leaves_at + @host(from).links[outgoing.to].latency
   event = Event.arrival(from, outgoing.to, outgoing.session, outgoing.packet)
-  @queue.push(Scheduled { at, order: outgoing.order, event }, is_earlier)
+  @queue.push(Scheduled { at, order: outgoing.order, event })
 }
 
 fn Network.note(edit self, node: Peer, decision: Decision) {

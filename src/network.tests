@@ -46,7 +46,8 @@ test "first heartbeats are spread out in the order of the nodes, and none comes 
 test "first heartbeats are spread over the whole period, however many nodes share it" {
   (count, micros) = each((3, 1_000_000), (600, 1000), (1001, 1000), (7, 1 << 60))
   text = "nodes n1..n{count}\nset heartbeat {micros}us\nrun {micros}us"
-  firsts = Network(script.parse(text), 1).queue.unordered().map(one => one.at.micros()).sorted()
+  firsts =
+    Network(script.parse(text), 1).queue.pending.unordered().map(one => one.at.micros()).sorted()
   expect firsts.size == count
   for number, at in firsts {
     expect i128(at) * count <= i128(micros) * number < (i128(at) + 1) * count
@@ -1157,7 +1158,7 @@ test "whatever peers do, packets on a link arrive in the order that they were se
 ) {
   var network = Network(script.parse(setup_script(setup, plot)), seed)
   var latest = Map<(Peer, Peer), Int>(), now = 0s
-  while network.queue.peek() is some(next) {
+  while network.queue.pending.peek() is some(next) {
     expect next.at >= now
     now = next.at
     if next.event is :arrival(from, to, session, _) and session == network.session(from, to) {
@@ -1208,10 +1209,10 @@ test "whatever peers do, both ends know whether a link is up, and no packet outl
 ) {
   var network = Network(script.parse(setup_script(setup, plot)), seed)
   var outages = Outages {}
-  while network.queue.peek() is some(next) {
+  while network.queue.pending.peek() is some(next) {
     match next.event {
       :step(index) => {
-        order = network.next_order()
+        order = network.queue.next_order()
         outages.follow(network.script.steps[index], order)
         _ = network.advance()
         for number, host in network.hosts {
@@ -1225,9 +1226,10 @@ test "whatever peers do, both ends know whether a link is up, and no packet outl
       :arrival(from, to, _, _)
           if outages.cut.has((from, to))
             or next.order < (outages.last_cut.get((from, to)) else 0) => {
-        before = (network.host(to).node.neighbors, network.history, network.scheduled_count)
+        before = (network.host(to).node.neighbors, network.history, network.queue.last_order)
         _ = network.advance()
-        expect (network.host(to).node.neighbors, network.history, network.scheduled_count) == before
+        expect (network.host(to).node.neighbors, network.history, network.queue.last_order)
+          == before
       }
       else => _ = network.advance()
     }
@@ -1238,7 +1240,7 @@ test "whatever peers do, both ends know whether a link is up, and no packet outl
 // order of events. Each comes with its sender and its receiver.
 fn Network.sent_after(self, order: Int) -> List<(Peer, Peer, Packet)> {
   var packets = List<(Peer, Peer, Packet)>()
-  for one in @queue.unordered() {
+  for one in @queue.pending.unordered() {
     if one.order > order and one.event is :arrival(from, to, _, packet) {
       packets.push((from, to, packet))
     }
@@ -1261,7 +1263,7 @@ test "whatever peers do, no offer or request goes to a negative score, and each 
   var network = Network(script.parse(setup_script(setup, plot)), seed)
   var offers = 0, requests = 0
   loop {
-    order = network.next_order()
+    order = network.queue.next_order()
     if not network.advance() { break }
     for (from, to, packet) in network.sent_after(order) {
       if packet is not :offer(_) | :request(_) { continue }
