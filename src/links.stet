@@ -6,14 +6,10 @@ import ./script { Script, Wiring }
 // One end of a link. The latency is the same in both directions.
 pub data Link { is_dialed: Bool, latency: Duration }
 
-pub data Layout {
-  links: List<Map<Peer, Link>>,  // each node's, by the peer at the other end
-  idle_lines: List<Int>,         // the `link` lines that made no link, in order
-}
-
-// Two nodes have at most one link, and it's the first that the script gives them.
-pub fn wire(script: Script, edit rng: random.Rng) -> Layout {
-  var links = List.filled(script.nodes.size, Map<Peer, Link>()), idle_lines = List<Int>()
+// Returns each node's links, by the peer at the other end. Two nodes have at most one link, and
+// it's the first that the script gives them. `warn` is given each `link` line that makes none.
+pub fn wire(script: Script, edit rng: random.Rng, warn: fn(Int)) -> List<Map<Peer, Link>> {
+  var links = List.filled(script.nodes.size, Map<Peer, Link>())
   for wiring in script.wirings {
     var is_idle = true
     for dialer in wiring.dialers {
@@ -25,10 +21,10 @@ pub fn wire(script: Script, edit rng: random.Rng) -> Layout {
       }
     }
 
-    if is_idle { idle_lines.push(wiring.line) }
+    if is_idle { warn(wiring.line) }
   }
 
-  Layout { links, idle_lines }
+  links
 }
 
 fn new_targets(

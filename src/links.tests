@@ -2,7 +2,7 @@ import ./script
 
 fn wired(text: Str, seed: Int = 0) -> List<Map<Peer, Link>> {
   var rng = random.new(seed)
-  wire(script.parse(text), edit rng).links
+  wire(script.parse(text), edit rng, _ => {})
 }
 
 test "the first link between two nodes stands, and no node is linked to itself" {

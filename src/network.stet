@@ -36,7 +36,6 @@ fn Host.role(self) -> Role {
 type Network {
   script: Script,
   hosts: List<Host>,
-  idle_lines: List<Int>,
   rng: random.Rng,
   queue: EventQueue,
   cuts: Cuts = Cuts(),
@@ -57,27 +56,20 @@ pub fn run(script: Script, seed: Int, warn: fn(Int)) -> History {
   // A heartbeat anywhere else could dismiss a partner without that being noted.
   claim never uses Node.heartbeat except [Network.beat]
 
-  var network = Network(script, seed)
-  for line in network.idle_lines { warn(line) }
+  var network = Network(script, seed, warn)
   while network.advance() {}
   take network.history
 }
 
-fn Network.new(script: Script, seed: Int) -> Network {
+fn Network.new(script: Script, seed: Int, warn: fn(Int)) -> Network {
   var rng = random.new(seed), hosts = List<Host>()
-  layout = links.wire(script, edit rng)
+  links_by_node = links.wire(script, edit rng, warn)
   for number, topics in take script.subscriptions() {
     node = Node(script.tuning, topics, random.stream(seed, number + 1))
-    hosts.push(Host { node, links: layout.links[number] })
+    hosts.push(Host { node, links: links_by_node[number] })
   }
 
-  var network = Network {
-    script,
-    hosts,
-    idle_lines: layout.idle_lines,
-    rng,
-    queue: EventQueue(script.steps.size),
-  }
+  var network = Network { script, hosts, rng, queue: EventQueue(script.steps.size) }
 
   for index, step in script.steps { network.queue.schedule(step.at, :step(index)) }
   for number in 0..script.nodes.size {

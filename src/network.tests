@@ -6,6 +6,18 @@ fn played(text: Str, seed: Int = 1) -> History {
   run(script.parse(text), seed, _ => {})
 }
 
+// Returns the network before its first event, for a test that goes through the events itself.
+fn started(text: Str, seed: Int = 1) -> Network {
+  Network(script.parse(text), seed, _ => {})
+}
+
+// Returns the network after its last event, for a test that needs more than the history.
+fn finished(text: Str, seed: Int = 1) -> Network {
+  var network = started(text, seed)
+  while network.advance() {}
+  network
+}
+
 fn delays(publication: Publication) -> List<Duration?> {
   publication.audience.map((_, listener) => listener.delay)
 }
@@ -46,8 +58,7 @@ test "first heartbeats are spread out in the order of the nodes, and none comes 
 test "first heartbeats are spread over the whole period, however many nodes share it" {
   (count, micros) = each((3, 1_000_000), (600, 1000), (1001, 1000), (7, 1 << 60))
   text = "nodes n1..n{count}\nset heartbeat {micros}us\nrun {micros}us"
-  firsts =
-    Network(script.parse(text), 1).queue.pending.unordered().map(one => one.at.micros()).sorted()
+  firsts = started(text).queue.pending.unordered().map(one => one.at.micros()).sorted()
   expect firsts.size == count
   for number, at in firsts {
     expect i128(at) * count <= i128(micros) * number < (i128(at) + 1) * count
@@ -203,9 +214,7 @@ test "a slow node's invitations and rejections are late too" {
 
 test "what a slow node is holding isn't passed by what it sends after it recovers" {
   steps = "at 1s slow a 2s\nat 2s publish a news\nat 3s honest a\nat 3s publish a news"
-  var network = Network(script.parse("{chain}\nset heartbeat 900ms\n{steps}\nrun 9s"), 1)
-  while network.advance() {}
-
+  network = finished("{chain}\nset heartbeat 900ms\n{steps}\nrun 9s")
   expect network.history.publications.map(delays) == [[1.01s, 1.03s], [10ms, 30ms]]
   expect network.host(Peer(1)).node.seen.keys() == [MessageId(0), MessageId(1)]
   expect dismissals(network.history) == []
@@ -572,9 +581,7 @@ fn fetched(publication: Publication) -> List<Bool> {
 }
 
 test "a message is fetched even after the run ends, and earns its credit" {
-  var network = Network(script.parse("{meshless}\nat 2s publish ann news\nrun 2s"), 1)
-  while network.advance() {}
-
+  network = finished("{meshless}\nat 2s publish ann news\nrun 2s")
   expect delays(network.history.publications[0]) == [60ms]
   expect (network.history.offers, network.history.requests) == (1, 1)
   expect network.host(Peer(1)).node.neighbors[Peer(0)].reputation.credit == 1
@@ -989,9 +996,7 @@ test "whatever peers do, each delivery earns one credit, and those who do their 
   seed: u8,
 ) {
   // Without fading, any penalty from the run is still there at its end.
-  var network = Network(script.parse("{mischief_script(plot)}\nset fade 0%"), seed)
-  while network.advance() {}
-
+  network = finished("{mischief_script(plot)}\nset fade 0%", seed)
   for number, host in network.hosts {
     deliveries = network.history.publications.count(one => {
       one.audience.get(Peer(number)) is some(listener) and listener.delay is not none
@@ -1042,9 +1047,7 @@ test "under any settings, a peer is only blamed for what the script had it do" (
   plot: List<(Second, Culprit, Mischief)>,
   seed: u8,
 ) {
-  var network = Network(script.parse("{setup_script(setup, plot)}\nset fade 0%"), seed)
-  while network.advance() {}
-
+  network = finished("{setup_script(setup, plot)}\nset fade 0%", seed)
   for host in network.hosts {
     for peer, record in host.node.neighbors {
       deeds = plot.filter(step => Peer(step.1) == peer).map(step => step.2)
@@ -1064,9 +1067,7 @@ test "on instant links, no disconnection gets a peer blamed that does its share"
   seed: u8,
 ) {
   text = setup_script(Setup { ..setup, latency: :instant }, plot)
-  var network = Network(script.parse("{text}\nset fade 0%"), seed)
-  while network.advance() {}
-
+  network = finished("{text}\nset fade 0%", seed)
   culprits = plot
     .filter(step => not step.2.is_blameless() and step.2 is not :flap | :leave)
     .map(step => Peer(step.1))
@@ -1078,9 +1079,7 @@ test "on instant links, no disconnection gets a peer blamed that does its share"
 }
 
 fn expect_mutual_meshes(text: Str, seed: Int) {
-  var network = Network(script.parse(text), seed)
-  while network.advance() {}
-
+  network = finished(text, seed)
   for number, host in network.hosts {
     for peer, record in host.node.neighbors {
       mirror = network.host(peer).node.neighbors[Peer(number)]
@@ -1156,7 +1155,7 @@ test "whatever peers do, packets on a link arrive in the order that they were se
   plot: List<(Second, Culprit, Mischief)>,
   seed: u8,
 ) {
-  var network = Network(script.parse(setup_script(setup, plot)), seed)
+  var network = started(setup_script(setup, plot), seed)
   var latest = Map<(Peer, Peer), Int>(), now = 0s
   while network.queue.pending.peek() is some(next) {
     expect next.at >= now
@@ -1207,7 +1206,7 @@ test "whatever peers do, both ends know whether a link is up, and no packet outl
   plot: List<(Second, Culprit, Mischief)>,
   seed: u8,
 ) {
-  var network = Network(script.parse(setup_script(setup, plot)), seed)
+  var network = started(setup_script(setup, plot), seed)
   var outages = Outages {}
   while network.queue.pending.peek() is some(next) {
     match next.event {
@@ -1260,7 +1259,7 @@ test "whatever peers do, no offer or request goes to a negative score, and each 
   plot: List<(Second, Culprit, Mischief)>,
   seed: u8,
 ) {
-  var network = Network(script.parse(setup_script(setup, plot)), seed)
+  var network = started(setup_script(setup, plot), seed)
   var offers = 0, requests = 0
   loop {
     order = network.queue.next_order()
