@@ -3,7 +3,7 @@ import ./ids { Peer }
 fn published(at: Duration, topic: Int, listeners: [(Role, Duration?)]) -> Publication {
   var audience = Map<Peer, Listener>()
   for number, (role, delay) in listeners { audience[Peer(number)] = Listener { role, delay } }
-  Publication { at, topic: Topic(topic), audience }
+  Publication { at, topic: Topic(topic), publisher: Peer(listeners.size), audience }
 }
 
 fn sample() -> List<Publication> {

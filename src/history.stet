@@ -12,7 +12,7 @@ pub data History {
 }
 
 // The audience is every subscriber but the publisher.
-pub data Publication { at: Duration, topic: Topic, audience: Map<Peer, Listener> }
+pub data Publication { at: Duration, topic: Topic, publisher: Peer, audience: Map<Peer, Listener> }
 
 // The role is the one it had when the message was published. The delay is none if that never came.
 // It was fetched if its first valid copy was the answer to a request.

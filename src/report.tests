@@ -113,7 +113,7 @@ fn published(at: Duration, topic: Int, role: Role, delays: (Duration?, Duration?
     (Peer(1), Listener { role, delay: delays.0 }),
     (Peer(2), Listener { role: :honest, delay: delays.1 }),
   ])
-  Publication { at, topic: Topic(topic), audience }
+  Publication { at, topic: Topic(topic), publisher: Peer(0), audience }
 }
 
 test "coverage has a row for each topic and role, and its timeline counts only honest receivers" {

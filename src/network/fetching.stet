@@ -19,8 +19,9 @@ fn Network.receive_offer(edit self, from: Peer, to: Peer, offered: [MessageId]) 
   }
 }
 
+// A lazy node drops no copy of its own messages, and an answer is a copy like any other.
 fn Network.receive_request(edit self, from: Peer, to: Peer, id: MessageId) {
-  is_publisher = not @history.publications[Int(id)].audience.has(to)
+  is_publisher = @history.publications[Int(id)].publisher == to
   if is_publisher or not @shirks(to) {
     @send_copy(to, from, @host(to).node.answer(id), is_answer: true)
   }

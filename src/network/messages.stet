@@ -8,7 +8,7 @@ fn Network.publish(edit self, publisher: Peer, topic: Topic) {
   }
 
   id = MessageId(@history.publications.size)
-  @history.publications.push(Publication { at: @now, topic, audience })
+  @history.publications.push(Publication { at: @now, topic, publisher, audience })
   partners = @host(publisher).node.publish(id, topic, @now)
   for partner in partners {
     @send_copy(publisher, partner, Message { id, topic, is_valid: true })
