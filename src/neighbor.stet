@@ -121,10 +121,10 @@ pub fn Neighbor.shares(self, topic: Topic) -> Bool {
   @connection is some(connection) and connection.topics.has(topic)
 }
 
-pub fn Neighbor.connect(edit self, take connection: Connection) { @connection = connection }
+pub fn Neighbor.gain_link(edit self, take connection: Connection) { @connection = connection }
 
 // Its duties still stand, and it's still judged for its meshes, or it could escape by reconnecting.
-pub fn Neighbor.disconnect(edit self, judged_until: Duration) {
+pub fn Neighbor.lose_link(edit self, judged_until: Duration) {
   claim every topic: Topic {
     @judged_until.get(topic)
       == if (old @partner_since).has(topic) { judged_until } else { (old @judged_until).get(topic) }

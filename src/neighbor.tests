@@ -7,7 +7,7 @@ fn both_topics() -> Connection {
 
 fn connected() -> Neighbor {
   var neighbor = Neighbor()
-  neighbor.connect(both_topics())
+  neighbor.gain_link(both_topics())
   neighbor
 }
 
@@ -21,8 +21,8 @@ test "a penalty outlasts the connection, and covers every topic" {
   var neighbor = connected()
   neighbor.admit(news, 0s)
   neighbor.penalize_invalid(Tuning {})
-  neighbor.disconnect(judged_until: 2s)
-  neighbor.connect(both_topics())
+  neighbor.lose_link(judged_until: 2s)
+  neighbor.gain_link(both_topics())
   expect not neighbor.is_partner(news)
   expect neighbor.reputation.score() == -20
   expect neighbor.refusal(each(news, sport), 1h) == :negative_score
@@ -31,8 +31,8 @@ test "a penalty outlasts the connection, and covers every topic" {
 test "a waiting period outlasts the connection and a shorter wait, and covers one topic" {
   var neighbor = connected()
   neighbor.keep_out(news, 10s)
-  neighbor.disconnect(judged_until: 2s)
-  neighbor.connect(both_topics())
+  neighbor.lose_link(judged_until: 2s)
+  neighbor.gain_link(both_topics())
   neighbor.keep_out(news, 3s)
   expect neighbor.refusal(news, 10s - 1us) == :waiting
   expect neighbor.refusal(news, 10s) is none
@@ -47,8 +47,8 @@ test "a duty that's late or unanswered is missed once, even after a reconnection
   expect neighbor.reputation.missed == 0
 
   neighbor.answer_duty(MessageId(1), 1s + 1us)
-  neighbor.disconnect(judged_until: 2s)
-  neighbor.connect(both_topics())
+  neighbor.lose_link(judged_until: 2s)
+  neighbor.gain_link(both_topics())
   neighbor.age(2s, Tuning {})
   expect neighbor.reputation.missed == 4
 

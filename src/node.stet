@@ -26,7 +26,7 @@ import ./tuning { Points, Tuning }
 pub type Node {
   pub readonly tuning: Tuning,
   pub readonly topics: Frozen<Set<Topic>>,
-  pub readonly neighbors: Map<Peer, Neighbor> = Map(),  // including those that have disconnected
+  pub readonly neighbors: Map<Peer, Neighbor> = Map(),  // including those whose links are down
   pub readonly seen: Map<MessageId, Sighting> = Map(),  // valid messages, oldest first
   meshes: Roster = Roster(),
   subscribers: Roster = Roster(),  // for each of its topics, the neighbors that have ever shared it
@@ -56,9 +56,9 @@ pub type Node {
     receive_receipt,
     record_sent,
     record_hastened,
-    disconnect,
-    forgive_duties,
-    forgive_neighbor,
+    lose_link,
+    forgive_all,
+    forgive,
   ] {
     every peer, before in old @neighbors {
       @neighbors.get(peer) is some(after) and keeps_account(before, after)
@@ -75,7 +75,7 @@ pub type Node {
   // Nothing else changes who's in a mesh, so the claims of these cover every joining and leaving.
   // Those after heartbeat are their private steps.
   claim every method except [
-    disconnect,
+    lose_link,
     receive_invitation,
     receive_rejection,
     heartbeat,
@@ -100,7 +100,7 @@ pub type Node {
   }
 
   // Only a link that goes down starts that judging, or makes it last longer.
-  claim every method except [disconnect] {
+  claim every method except [lose_link] {
     every peer, after in @neighbors {
       every topic, until in after.judged_until {
         (old @neighbors).get(peer) is some(before) and before.judged_until.get(topic) == until
@@ -187,7 +187,8 @@ pub fn Node.new(tuning: Tuning, take topics: Set<Topic>, rng: random.Rng) -> Nod
   Node { tuning, topics: Frozen.of(topics), rng }
 }
 
-pub fn Node.connect(edit self, peer: Peer, take connection: Connection) {
+// The link to the neighbor has come up, for the first time or again.
+pub fn Node.gain_link(edit self, peer: Peer, take connection: Connection) {
   claim identical(@neighbors[peer].connection, old connection)
   claim changes_only_record(old @neighbors, @neighbors, peer)
 
@@ -205,11 +206,12 @@ pub fn Node.connect(edit self, peer: Peer, take connection: Connection) {
     @subscribers.add(topic, position)
   }
 
-  @neighbors.value_at(position).connect(connection)
+  @neighbors.value_at(position).gain_link(connection)
 }
 
-// Copies and requests that were due to leave now or later are dropped with the link.
-pub fn Node.disconnect(edit self, peer: Peer, now: Duration) {
+// The link to the neighbor has gone down, because it was cut or either end disconnected. Copies and
+// requests that were due to leave now or later are dropped with it.
+pub fn Node.lose_link(edit self, peer: Peer, now: Duration) {
   claim @neighbors[peer].connection is none and @neighbors[peer].partner_since.is_empty()
   claim changes_only_record(old @neighbors, @neighbors, peer)
   claim @neighbors[peer].reputation == (old @neighbors)[peer].reputation
@@ -246,7 +248,7 @@ pub fn Node.disconnect(edit self, peer: Peer, now: Duration) {
     @meshes.remove(topic, position)
   }
 
-  neighbor.disconnect(judged_until: now + @tuning.deadline)
+  neighbor.lose_link(judged_until: now + @tuning.deadline)
   neighbor.withdraw_duties(now + @tuning.deadline)
 }
 
@@ -255,8 +257,8 @@ pub spec fn has_left(deadline: Duration, now: Duration, tuning: Tuning) -> Bool 
   deadline < now + tuning.deadline
 }
 
-// The node has dropped out, and has itself lost any answer that could still have come in time.
-pub fn Node.forgive_duties(edit self, now: Duration) {
+// The node has disconnected, and has itself lost any answer that could still have come in time.
+pub fn Node.forgive_all(edit self, now: Duration) {
   // Just the overdue duties are left, for the next heartbeat to charge.
   claim is_owed_only_overdue(@neighbors, now)
   claim every peer, before in old @neighbors {
@@ -271,7 +273,7 @@ pub fn Node.forgive_duties(edit self, now: Duration) {
 }
 
 // The neighbor's link was cut, and any answer that could still have come in time is lost with it.
-pub fn Node.forgive_neighbor(edit self, peer: Peer, now: Duration) {
+pub fn Node.forgive(edit self, peer: Peer, now: Duration) {
   claim changes_only_record(old @neighbors, @neighbors, peer)
   claim @neighbors[peer].reputation == (old @neighbors)[peer].reputation
 
@@ -542,5 +544,5 @@ fn Node.keep_out(edit self, peer: Peer, topic: Topic, now: Duration) {
 }
 
 fn position_of(neighbors: Neighbors, peer: Peer) -> Int {
-  neighbors.position(peer) else panic("a peer has to connect before it does anything else")
+  neighbors.position(peer) else panic("a peer needs a link before it can do anything")
 }

@@ -10,7 +10,7 @@ fn subscriber(is_dialed: Bool) -> Connection {
 // A node that subscribes to news. It dialed the neighbors whose numbers are below `dialed`.
 fn node_with(neighbors: Int, dialed: Int = 0, seed: Int = 0) -> Node {
   var node = Node(Tuning {}, Set.of([news]), random.new(seed))
-  for peer in 0..neighbors { node.connect(Peer(peer), subscriber(peer < dialed)) }
+  for peer in 0..neighbors { node.gain_link(Peer(peer), subscriber(peer < dialed)) }
   node
 }
 
@@ -38,7 +38,7 @@ test "forgiving a neighbor leaves its overdue duties, and all that the others ow
     node.record_sent(Peer(peer), MessageId(8), 1s)
   }
 
-  node.forgive_neighbor(Peer(0), 1.5s)
+  node.forgive(Peer(0), 1.5s)
   expect node.neighbors[Peer(0)].duties.keys() == [MessageId(7)]
   expect node.neighbors[Peer(1)].duties.keys() == [MessageId(7), MessageId(8)]
 }
@@ -49,8 +49,8 @@ test "a neighbor that rejects the node is replaced, and isn't invited until the 
   node.receive_rejection(Peer(0), news, 1s)
   expect node.heartbeat(2s).invitations == [Invitation { peer: Peer(4), topic: news, score: 0 }]
 
-  for peer in [0, 1] { node.disconnect(Peer(peer), 2s) }
-  node.connect(Peer(0), subscriber(true))
+  for peer in [0, 1] { node.lose_link(Peer(peer), 2s) }
+  node.gain_link(Peer(0), subscriber(true))
   expect node.heartbeat(10s) == Upkeep {}
   expect node.heartbeat(11s).invitations == [Invitation { peer: Peer(0), topic: news, score: 0 }]
 }
@@ -129,8 +129,8 @@ test "rubbish doesn't keep out the real message, and its sender stays out after 
     },
   ]
 
-  node.disconnect(Peer(0), 2s)
-  node.connect(Peer(0), subscriber(true))
+  node.lose_link(Peer(0), 2s)
+  node.gain_link(Peer(0), subscriber(true))
   expect node.heartbeat(20s) == Upkeep {}
   expect node.receive_invitation(Peer(0), news, 20s) == :refused(:negative_score)
 }
@@ -171,11 +171,11 @@ test "a former partner is judged until the first heartbeat that's a deadline aft
   (beat_at, dismissed) = each((1.5s - 1us, 1), (1.5s, 0))
   var node = node_with(1)
   node.accept_all([0])
-  node.disconnect(Peer(0), 1s)
-  node.disconnect(Peer(0), 1.2s)  // The other end goes too, when the link is down already.
+  node.lose_link(Peer(0), 1s)
+  node.lose_link(Peer(0), 1.2s)  // The other end goes too, when the link is down already.
   expect node.heartbeat(beat_at) == Upkeep {}
 
-  node.connect(Peer(0), subscriber(false))
+  node.gain_link(Peer(0), subscriber(false))
   _ = node.receive_message(Peer(0), rubbish(7), 2s)
   expect node.heartbeat(3s).dismissals.size == dismissed
   expect node.heartbeat(4s) == Upkeep {}
@@ -184,9 +184,9 @@ test "a former partner is judged until the first heartbeat that's a deadline aft
 test "a former partner holds no place, and is still judged once it has rejoined" {
   var node = node_with(7)
   node.accept_all([0, 1, 2, 3, 4, 5])
-  node.disconnect(Peer(0), 0s)
-  node.disconnect(Peer(1), 0s)
-  node.connect(Peer(0), subscriber(false))
+  node.lose_link(Peer(0), 0s)
+  node.lose_link(Peer(1), 0s)
+  node.gain_link(Peer(0), subscriber(false))
   node.accept_all([6])
   if each(true, false) {
     node.accept_all([0])
@@ -206,8 +206,8 @@ test "a dismissal for overcrowding ends the judging of a former partner" {
   var node = node_with(8, dialed: 2)
   node.accept_all([2, 3, 4, 5, 6, 7])
   for peer in [3, 6] { _ = node.receive_message(Peer(peer), valid(peer), 0s) }
-  node.disconnect(Peer(2), 0s)
-  node.connect(Peer(2), subscriber(false))
+  node.lose_link(Peer(2), 0s)
+  node.gain_link(Peer(2), subscriber(false))
   node.accept_all([2])
   expect node.heartbeat(0.1s).dismissals.any(one => one.peer == Peer(2) and one.reason == :surplus)
 
@@ -256,7 +256,7 @@ test "a heartbeat draws lots among equal scores" {
 // A node that offers each message of news and sport for 3s.
 fn gossiper(neighbors: Int) -> Node {
   var node = Node(Tuning { gossip: 3s }, Set.of([news, sport]), random.new(0))
-  for peer in 0..neighbors { node.connect(Peer(peer), subscriber(false)) }
+  for peer in 0..neighbors { node.gain_link(Peer(peer), subscriber(false)) }
   node
 }
 
@@ -288,8 +288,8 @@ test "an offer goes to partners and those who wait, but not to a negative score 
   node.accept_all([0])
   node.receive_rejection(Peer(1), news, 0s)
   _ = node.receive_message(Peer(2), rubbish(7), 0s)
-  node.disconnect(Peer(3), 0s)
-  node.connect(Peer(4), Connection { is_dialed: false, topics: Frozen.of(Set.of([sport])) })
+  node.lose_link(Peer(3), 0s)
+  node.gain_link(Peer(4), Connection { is_dialed: false, topics: Frozen.of(Set.of([sport])) })
   _ = node.receive_message(Peer(5), valid(7), 0s)
   expect node.offers(1s).map(offer => offer.recipients) == [[Peer(0), Peer(1), Peer(5)]]
 }
@@ -336,12 +336,12 @@ fn Node.undergo(edit self, deed: Deed, peer: Peer, topic: Topic) {
     :request => @record_sent(peer, @answer(known.id).id, 1s)
     :hasten => @record_hastened(peer, known.id, 1s)
     :reconnect => {
-      @disconnect(peer, 1s)
-      @connect(peer, subscriber(false))
+      @lose_link(peer, 1s)
+      @gain_link(peer, subscriber(false))
     }
     :cut => {
-      @disconnect(peer, 1s)
-      @forgive_neighbor(peer, 1s)
+      @lose_link(peer, 1s)
+      @forgive(peer, 1s)
     }
   }
 }
@@ -373,7 +373,7 @@ test "a topic costs no more for there being many others, each with a neighbor of
   offers = tasks.isolated(limits: tasks.Limits { cpu: :total(10s) }, () => {
     var node = Node(Tuning { gossip: 3s }, Set.of(topics), random.new(0))
     for number, topic in topics {
-      node.connect(Peer(number), Connection {
+      node.gain_link(Peer(number), Connection {
         is_dialed: false,
         topics: Frozen.of(Set.of([topic])),
       })
@@ -541,7 +541,7 @@ test "a node agrees with a plain model" (moves: List<Move>, seed: u8) {
 
   var node = Node(tuning, Set.of([news, sport]), random.new(seed))
   var model = List.filled_by(5, number => Known { is_dialed: number < 2 })
-  for number, known in model { node.connect(Peer(number), subscriber(known.is_dialed)) }
+  for number, known in model { node.gain_link(Peer(number), subscriber(known.is_dialed)) }
 
   var now = 0s, seen = Map<Int, Duration>()
   for move in moves {
@@ -562,24 +562,24 @@ test "a node agrees with a plain model" (moves: List<Move>, seed: u8) {
       }
       :drop_out => {
         for number, edit known in model {
-          node.disconnect(Peer(number), now)
+          node.lose_link(Peer(number), now)
           known.go_down(now)
           known.owed.retain(duty => duty.1 < now)
         }
 
-        node.forgive_duties(now)
+        node.forgive_all(now)
       }
       :cut(who) => {
-        node.disconnect(Peer(who), now)
-        node.forgive_neighbor(Peer(who), now)
+        node.lose_link(Peer(who), now)
+        node.forgive(Peer(who), now)
         model[who].go_down(now)
         model[who].owed.retain(duty => duty.1 < now)
       }
       :toggle_link(who, is_dialed) => if model[who].is_up {
-        node.disconnect(Peer(who), now)
+        node.lose_link(Peer(who), now)
         model[who].go_down(now)
       } else {
-        node.connect(Peer(who), subscriber(is_dialed))
+        node.gain_link(Peer(who), subscriber(is_dialed))
         model[who].is_up = true
         model[who].is_dialed = is_dialed
       }

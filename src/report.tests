@@ -167,7 +167,7 @@ test "an invitation or a refusal is listed with its topic" {
 
 test "neighbors are shown in the order that they were declared, with each of their meshes" {
   var partner = Neighbor()
-  partner.connect(Connection { is_dialed: true, topics: Frozen.of(Set.of([Topic(0), Topic(1)])) })
+  partner.gain_link(Connection { is_dialed: true, topics: Frozen.of(Set.of([Topic(0), Topic(1)])) })
   partner.admit(Topic(1), 0s)
   partner.keep_out(Topic(0), 5s)
   neighbors = Map.of_pairs([(Peer(2), partner), (Peer(1), Neighbor())])

@@ -35,7 +35,7 @@ fn Network.disconnect(edit self, peer: Peer) {
     proof still_remembers(old @hosts, before, @hosts, @now)
   }
 
-  @host(peer).node.forgive_duties(@now)
+  @host(peer).node.forgive_all(@now)
 }
 
 fn Network.reconnect(edit self, peer: Peer) {
@@ -88,8 +88,8 @@ fn Network.cut_end(edit self, peer: Peer, other: Peer) {
   claim if has_parted(old @hosts, other, peer, @now) { has_parted(@hosts, other, peer, @now) }
 
   edit node = @host(peer).node
-  node.disconnect(other, @now)
-  node.forgive_neighbor(other, @now)
+  node.lose_link(other, @now)
+  node.forgive(other, @now)
 }
 
 fn Network.restore_links(edit self, peer: Peer, far_ends: Set<Peer>) {
@@ -114,10 +114,10 @@ fn Host.linked_among(self, peers: Set<Peer>) -> List<Peer> {
 fn Network.take_down(edit self, peer: Peer, other: Peer) {
   claim remembers_all(old @hosts, @hosts, @now, [])
 
-  @host(peer).node.disconnect(other, @now)
+  @host(peer).node.lose_link(other, @now)
   spec halfway = @hosts
   prove remembers_all(old @hosts, halfway, @now, [])
-  @host(other).node.disconnect(peer, @now)
+  @host(other).node.lose_link(peer, @now)
   proof still_remembers(old @hosts, halfway, @hosts, @now)
 }
 
@@ -135,5 +135,5 @@ fn Network.bring_up(edit self, a: Peer, b: Peer) {
 fn Network.introduce(edit self, peer: Peer, other: Peer) {
   is_dialed = @host(peer).links[other].is_dialed
   connection = Connection { is_dialed, topics: @host(other).node.topics }
-  @host(peer).node.connect(other, connection)
+  @host(peer).node.gain_link(other, connection)
 }
