@@ -322,9 +322,3 @@ pub spec fn changes_only_record(earlier: Neighbors, later: Neighbors, peer: Peer
     later.get(other) is some(after) and (other == peer or identical(after, before))
   }
 }
-
-pub spec fn is_owed_only_overdue(neighbors: Neighbors, now: Duration) -> Bool {
-  every _, one in neighbors {
-    every _, deadline in one.duties { deadline < now }
-  }
-}

@@ -51,6 +51,18 @@ pub spec fn answers_duty(before: Neighbor, after: Neighbor, id: MessageId, now: 
   }
 }
 
+// Forgiving leaves the score, and just the overdue duties, for the next heartbeat to charge.
+pub spec fn is_forgiven(before: Neighbor, after: Neighbor, now: Duration) -> Bool {
+  after.reputation == before.reputation and every id: MessageId {
+    deadline = before.duties.get(id)
+    after.duties.get(id) == if deadline is some(due) and due < now { deadline } else { none }
+  }
+}
+
+pub spec fn owes_only_overdue(neighbor: Neighbor, now: Duration) -> Bool {
+  every _, deadline in neighbor.duties { deadline < now }
+}
+
 // Credit and penalties fade by the set share, and each overdue duty is charged and closed. None of
 // this depends on whether the neighbor is connected.
 pub spec fn ages_once(before: Neighbor, after: Neighbor, now: Duration, tuning: Tuning) -> Bool {

@@ -7,8 +7,7 @@ import ./events { Event, EventQueue, Packet, Scheduled }
 import ./history { Decision, Entry, History, Listener, Publication, Role, Snapshot }
 import ./ids { MessageId, Peer, Topic }
 import ./links { Link }
-import ./mesh { is_owed_only_overdue }
-import ./neighbor { Connection, keeps_waits }
+import ./neighbor { Connection, keeps_waits, owes_only_overdue }
 import ./node { Dismissal, Message, Node, has_left }
 import ./reputation { exact_score }
 import ./script { Behavior, Script, Step }
@@ -116,7 +115,7 @@ fn Network.take_step(edit self, index: Int, step: Step) {
 
   // A node that disconnects is left with no duty that a partner could still have done in time.
   claim if step.action is :disconnect {
-    every peer in step.nodes { has_forgiven(@hosts, peer, @now) }
+    every peer in step.nodes { has_forgiven_all(@hosts, peer, @now) }
   }
 
   for peer in step.nodes {

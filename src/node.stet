@@ -10,13 +10,13 @@ import ./mending {
 }
 import ./mesh {
   Neighbors, changes_only_place, changes_only_record, has_no_negative_partner, has_no_verdict_due,
-  lets_none_off, was_judged, is_available, is_in_mesh, is_left_out, is_mended, is_owed_only_overdue,
-  is_true_reason, is_truthful, lists_joiners, lists_leavers, lists_partners, lists_subscribers,
-  own_count, partner_count, roster_counts_partners, was_overcrowded,
+  lets_none_off, was_judged, is_available, is_in_mesh, is_left_out, is_mended, is_true_reason,
+  is_truthful, lists_joiners, lists_leavers, lists_partners, lists_subscribers, own_count,
+  partner_count, roster_counts_partners, was_overcrowded,
 }
 import ./neighbor {
   Connection, Neighbor, Refusal, admits_fairly, ages_judging, ages_once, answers_duty, has_waited,
-  is_in_good_standing, keeps_account, keeps_penalties, keeps_waits,
+  is_forgiven, is_in_good_standing, keeps_account, keeps_penalties, keeps_waits, owes_only_overdue,
 }
 import ./reputation { Reputation, exact_score }
 import ./roster { Roster }
@@ -259,30 +259,16 @@ pub spec fn has_left(deadline: Duration, now: Duration, tuning: Tuning) -> Bool 
 
 // The node has disconnected, and has itself lost any answer that could still have come in time.
 pub fn Node.forgive_all(edit self, now: Duration) {
-  // Just the overdue duties are left, for the next heartbeat to charge.
-  claim is_owed_only_overdue(@neighbors, now)
-  claim every peer, before in old @neighbors {
-    @neighbors[peer].reputation == before.reputation and every id: MessageId {
-      deadline = before.duties.get(id)
-      @neighbors[peer].duties.get(id)
-        == if deadline is some(due) and due < now { deadline } else { none }
-    }
-  }
+  claim every peer, before in old @neighbors { is_forgiven(before, @neighbors[peer], now) }
+  claim every _, after in @neighbors { owes_only_overdue(after, now) }
 
   for _, edit neighbor in @neighbors { neighbor.withdraw_duties(now) }
 }
 
 // The neighbor's link was cut, and any answer that could still have come in time is lost with it.
 pub fn Node.forgive(edit self, peer: Peer, now: Duration) {
+  claim is_forgiven((old @neighbors)[peer], @neighbors[peer], now)
   claim changes_only_record(old @neighbors, @neighbors, peer)
-  claim @neighbors[peer].reputation == (old @neighbors)[peer].reputation
-
-  // Just the overdue duties are left, for the next heartbeat to charge.
-  claim every id: MessageId {
-    deadline = (old @neighbors)[peer].duties.get(id)
-    @neighbors[peer].duties.get(id)
-      == if deadline is some(due) and due < now { deadline } else { none }
-  }
 
   @neighbors[peer].withdraw_duties(now)
 }

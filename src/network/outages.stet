@@ -18,9 +18,9 @@ fn Network.session(self, a: Peer, b: Peer) -> Int? {
 
 fn Network.disconnect(edit self, peer: Peer) {
   claim remembers_all(old @hosts, @hosts, @now, [peer])
-  claim has_forgiven(@hosts, peer, @now)
+  claim has_forgiven_all(@hosts, peer, @now)
   claim every other: Peer {
-    if has_forgiven(old @hosts, other, @now) { has_forgiven(@hosts, other, @now) }
+    if has_forgiven_all(old @hosts, other, @now) { has_forgiven_all(@hosts, other, @now) }
   }
 
   edit host = @host(peer)

@@ -60,8 +60,9 @@ proof fn still_remembers(start: [Host], middle: [Host], end: [Host], now: Durati
   claim remembers_all(start, end, now, [])
 }
 
-spec fn has_forgiven(hosts: [Host], peer: Peer, now: Duration) -> Bool {
-  0 <= Int(peer) < hosts.size and is_owed_only_overdue(hosts[Int(peer)].node.neighbors, now)
+spec fn has_forgiven_all(hosts: [Host], judge: Peer, now: Duration) -> Bool {
+  hosts.get(Int(judge)) is some(host)
+    and every _, known in host.node.neighbors { owes_only_overdue(known, now) }
 }
 
 // The judge has no link to the peer, has it in no mesh, and is owed only overdue duties by it.
@@ -70,7 +71,7 @@ spec fn has_parted(hosts: [Host], judge: Peer, peer: Peer, now: Duration) -> Boo
     and host.node.neighbors.get(peer) is some(known)
     and known.connection is none
     and known.partner_since.is_empty()
-    and every _, deadline in known.duties { deadline < now }
+    and owes_only_overdue(known, now)
 }
 
 spec fn changes_only_link(earlier: [Host], later: [Host], a: Peer, b: Peer) -> Bool {
