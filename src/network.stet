@@ -109,9 +109,12 @@ fn Network.take_step(edit self, index: Int, step: Step) {
 
   // None of these steps erases a penalty or shortens a wait, at either end of a link, and no node
   // escapes a duty by its own leaving.
-  claim if step.action is :cut(_) { keeps_records(old @hosts, @hosts, @now) }
-  claim if step.action is :disconnect { remembers_all(old @hosts, @hosts, @now, step.nodes) }
-  claim if step.action is :reconnect | :restore(_) { remembers_all(old @hosts, @hosts, @now, []) }
+  claim if step.action is :cut(far_ends) {
+    keeps_records(old @hosts, @hosts, @now, step.nodes + far_ends.keys())
+  }
+
+  claim if step.action is :disconnect { keeps_records(old @hosts, @hosts, @now, step.nodes) }
+  claim if step.action is :reconnect | :restore(_) { keeps_records(old @hosts, @hosts, @now, []) }
 
   // A node that disconnects is left with no duty that a partner could still have done in time.
   claim if step.action is :disconnect {
@@ -119,12 +122,15 @@ fn Network.take_step(edit self, index: Int, step: Step) {
   }
 
   for peer in step.nodes {
-    invariant if step.action is :cut(_) { keeps_records(old @hosts, @hosts, @now) }
-    invariant if step.action is :reconnect | :restore(_) {
-      remembers_all(old @hosts, @hosts, @now, [])
+    invariant if step.action is :cut(far_ends) {
+      keeps_records(old @hosts, @hosts, @now, step.nodes + far_ends.keys())
     }
 
-    invariant if step.action is :disconnect { remembers_all(old @hosts, @hosts, @now, step.nodes) }
+    invariant if step.action is :reconnect | :restore(_) {
+      keeps_records(old @hosts, @hosts, @now, [])
+    }
+
+    invariant if step.action is :disconnect { keeps_records(old @hosts, @hosts, @now, step.nodes) }
 
     match step.action {
       :publish(topic, _) => @publish(peer, topic)

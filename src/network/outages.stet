@@ -16,8 +16,9 @@ fn Network.session(self, a: Peer, b: Peer) -> Int? {
   @host(a).disconnections + @host(b).disconnections + @cuts.count(a, b)
 }
 
+// The node goes offline. It forgives its neighbors, but they don't forgive it.
 fn Network.disconnect(edit self, peer: Peer) {
-  claim remembers_all(old @hosts, @hosts, @now, [peer])
+  claim keeps_records(old @hosts, @hosts, @now, [peer])
   claim has_forgiven_all(@hosts, peer, @now)
   claim every other: Peer {
     if has_forgiven_all(old @hosts, other, @now) { has_forgiven_all(@hosts, other, @now) }
@@ -28,34 +29,36 @@ fn Network.disconnect(edit self, peer: Peer) {
   host.disconnections += 1
   host.held.clear()
   for other in host.links.keys() {
-    invariant remembers_all(old @hosts, @hosts, @now, [])
+    invariant keeps_records(old @hosts, @hosts, @now, [])
 
     spec before = @hosts
     @take_down(peer, other)
-    proof still_remembers(old @hosts, before, @hosts, @now)
+    proof still_keeps_records(old @hosts, before, @hosts, @now, [])
   }
 
   @host(peer).node.forgive_all(@now)
 }
 
 fn Network.reconnect(edit self, peer: Peer) {
-  claim remembers_all(old @hosts, @hosts, @now, [])
+  claim keeps_records(old @hosts, @hosts, @now, [])
 
   @host(peer).is_online = true
   for other in @host(peer).links.keys() {
-    invariant remembers_all(old @hosts, @hosts, @now, [])
+    invariant keeps_records(old @hosts, @hosts, @now, [])
 
     @bring_up(peer, other)
   }
 }
 
 fn Network.cut_links(edit self, peer: Peer, far_ends: Set<Peer>) {
-  claim keeps_records(old @hosts, @hosts, @now)
+  claim keeps_records(old @hosts, @hosts, @now, [peer] + far_ends.keys())
 
   for other in @host(peer).linked_among(far_ends) {
-    invariant keeps_records(old @hosts, @hosts, @now)
+    invariant keeps_records(old @hosts, @hosts, @now, [peer] + far_ends.keys())
 
+    spec before = @hosts
     @cut(peer, other)
+    proof still_keeps_records(old @hosts, before, @hosts, @now, [peer] + far_ends.keys())
   }
 }
 
@@ -63,9 +66,11 @@ fn Network.cut_links(edit self, peer: Peer, far_ends: Set<Peer>) {
 // already, nothing is lost, and what an end owed when it disconnected still stands.
 fn Network.cut(edit self, a: Peer, b: Peer) {
   claim @cuts.has(a, b) and @cuts.has(b, a)
-  claim keeps_records(old @hosts, @hosts, @now)
+  claim keeps_records(old @hosts, @hosts, @now, [a, b])
   claim if (old self).is_up(a, b) {
-    has_parted(@hosts, a, b, @now) and has_parted(@hosts, b, a, @now)
+    is_known_down(@hosts, a, b)
+      and has_forgiven(@hosts, a, b, @now)
+      and has_forgiven(@hosts, b, a, @now)
   } else {
     identical(@hosts, old @hosts)
   }
@@ -74,29 +79,35 @@ fn Network.cut(edit self, a: Peer, b: Peer) {
   claim changes_only_link(old @hosts, @hosts, a, b)
 
   if @is_up(a, b) {
-    @cut_end(a, b)
-    @cut_end(b, a)
+    @take_down(a, b)
+    spec down = @hosts
+    @forgive(a, b)
+    spec halfway = @hosts
+    @forgive(b, a)
+    proof still_keeps_records(old @hosts, down, halfway, @now, [a, b])
+    proof still_keeps_records(old @hosts, halfway, @hosts, @now, [a, b])
   }
 
   @cuts.add(a, b)
 }
 
-fn Network.cut_end(edit self, peer: Peer, other: Peer) {
-  claim keeps_records(old @hosts, @hosts, @now)
-  claim has_parted(@hosts, peer, other, @now)
-  claim changes_only_link(old @hosts, @hosts, peer, other)
-  claim if has_parted(old @hosts, other, peer, @now) { has_parted(@hosts, other, peer, @now) }
+fn Network.forgive(edit self, judge: Peer, peer: Peer) {
+  claim has_forgiven(@hosts, judge, peer, @now)
+  claim keeps_records(old @hosts, @hosts, @now, [judge])
+  claim changes_only_link(old @hosts, @hosts, judge, peer)
 
-  edit node = @host(peer).node
-  node.lose_link(other, @now)
-  node.forgive(other, @now)
+  // It undoes nothing that a cut has done so far.
+  claim if is_known_down(old @hosts, judge, peer) { is_known_down(@hosts, judge, peer) }
+  claim if has_forgiven(old @hosts, peer, judge, @now) { has_forgiven(@hosts, peer, judge, @now) }
+
+  @host(judge).node.forgive(peer, @now)
 }
 
 fn Network.restore_links(edit self, peer: Peer, far_ends: Set<Peer>) {
-  claim remembers_all(old @hosts, @hosts, @now, [])
+  claim keeps_records(old @hosts, @hosts, @now, [])
 
   for other in @host(peer).linked_among(far_ends) {
-    invariant remembers_all(old @hosts, @hosts, @now, [])
+    invariant keeps_records(old @hosts, @hosts, @now, [])
 
     @cuts.remove(peer, other)
     @bring_up(peer, other)
@@ -111,19 +122,22 @@ fn Host.linked_among(self, peers: Set<Peer>) -> List<Peer> {
   @links.keys().filter(peer => peers.has(peer))
 }
 
-fn Network.take_down(edit self, peer: Peer, other: Peer) {
-  claim remembers_all(old @hosts, @hosts, @now, [])
+// Tells both ends that their link is down.
+fn Network.take_down(edit self, a: Peer, b: Peer) {
+  claim keeps_records(old @hosts, @hosts, @now, [])
+  claim is_known_down(@hosts, a, b)
+  claim changes_only_link(old @hosts, @hosts, a, b)
 
-  @host(peer).node.lose_link(other, @now)
+  @host(a).node.lose_link(b, @now)
   spec halfway = @hosts
-  prove remembers_all(old @hosts, halfway, @now, [])
-  @host(other).node.lose_link(peer, @now)
-  proof still_remembers(old @hosts, halfway, @hosts, @now)
+  prove keeps_records(old @hosts, halfway, @now, [])
+  @host(b).node.lose_link(a, @now)
+  proof still_keeps_records(old @hosts, halfway, @hosts, @now, [])
 }
 
 // Tells both ends that their link is up, if it is and they don't know that already.
 fn Network.bring_up(edit self, a: Peer, b: Peer) {
-  claim remembers_all(old @hosts, @hosts, @now, [])
+  claim keeps_records(old @hosts, @hosts, @now, [])
 
   if @is_up(a, b) and @host(a).node.neighbors[b].connection is none {
     @introduce(a, b)

@@ -21,10 +21,10 @@ spec fn is_noted(journal: [Entry], at: Duration, dismisser: Peer, dismissal: Dis
   }
 }
 
-// Each node has the same scores and waits for the neighbors that it knew, and no new duties for
-// them. It has all of those that are overdue, and unless it's among the leavers, all of those for
-// copies that have left.
-spec fn remembers_all(earlier: [Host], later: [Host], now: Duration, leavers: [Peer]) -> Bool {
+// Each node has the same scores for the neighbors that it knew, no shorter waits and no new duties.
+// It keeps each duty whose copy or request has left, though a forgiver need only keep the overdue
+// ones.
+spec fn keeps_records(earlier: [Host], later: [Host], now: Duration, forgivers: [Peer]) -> Bool {
   later.size == earlier.size and every number, host in earlier {
     later[number].node.tuning == host.node.tuning and every peer, before in host.node.neighbors {
       later[number].node.neighbors.get(peer) is some(after)
@@ -32,8 +32,8 @@ spec fn remembers_all(earlier: [Host], later: [Host], now: Duration, leavers: [P
         and keeps_waits(before, after)
         and every id, deadline in after.duties { before.duties.get(id) == deadline }
         and every id, deadline in before.duties {
-          if has_left(deadline, now, host.node.tuning)
-              and (deadline < now or not leavers.has(Peer(number))) {
+          if deadline < now
+              or (has_left(deadline, now, host.node.tuning) and not forgivers.has(Peer(number))) {
             after.duties.get(id) == deadline
           }
         }
@@ -41,23 +41,15 @@ spec fn remembers_all(earlier: [Host], later: [Host], now: Duration, leavers: [P
   }
 }
 
-// Each node has the same scores and waits for the neighbors that it knew, and all overdue duties.
-spec fn keeps_records(earlier: [Host], later: [Host], now: Duration) -> Bool {
-  later.size == earlier.size and every number, host in earlier {
-    every peer, before in host.node.neighbors {
-      later[number].node.neighbors.get(peer) is some(after)
-        and after.reputation == before.reputation
-        and keeps_waits(before, after)
-        and every id, deadline in before.duties {
-          deadline >= now or after.duties.get(id) == deadline
-        }
-    }
-  }
-}
-
-proof fn still_remembers(start: [Host], middle: [Host], end: [Host], now: Duration) {
-  require remembers_all(start, middle, now, []), remembers_all(middle, end, now, [])
-  claim remembers_all(start, end, now, [])
+proof fn still_keeps_records(
+  start: [Host],
+  middle: [Host],
+  end: [Host],
+  now: Duration,
+  forgivers: [Peer],
+) {
+  require keeps_records(start, middle, now, forgivers), keeps_records(middle, end, now, forgivers)
+  claim keeps_records(start, end, now, forgivers)
 }
 
 spec fn has_forgiven_all(hosts: [Host], judge: Peer, now: Duration) -> Bool {
@@ -65,13 +57,22 @@ spec fn has_forgiven_all(hosts: [Host], judge: Peer, now: Duration) -> Bool {
     and every _, known in host.node.neighbors { owes_only_overdue(known, now) }
 }
 
-// The judge has no link to the peer, has it in no mesh, and is owed only overdue duties by it.
-spec fn has_parted(hosts: [Host], judge: Peer, peer: Peer, now: Duration) -> Bool {
+spec fn has_forgiven(hosts: [Host], judge: Peer, peer: Peer, now: Duration) -> Bool {
+  hosts.get(Int(judge)) is some(host)
+    and host.node.neighbors.get(peer) is some(known)
+    and owes_only_overdue(known, now)
+}
+
+spec fn is_known_down(hosts: [Host], a: Peer, b: Peer) -> Bool {
+  has_lost_link(hosts, a, b) and has_lost_link(hosts, b, a)
+}
+
+// The judge has the peer's link as down, and has the peer in no mesh.
+spec fn has_lost_link(hosts: [Host], judge: Peer, peer: Peer) -> Bool {
   hosts.get(Int(judge)) is some(host)
     and host.node.neighbors.get(peer) is some(known)
     and known.connection is none
     and known.partner_since.is_empty()
-    and owes_only_overdue(known, now)
 }
 
 spec fn changes_only_link(earlier: [Host], later: [Host], a: Peer, b: Peer) -> Bool {
