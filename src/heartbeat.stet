@@ -1,6 +1,8 @@
 // What a node does at each heartbeat. mesh.stet defines the terms of its claims.
 part of node
 
+import ./roster_terms
+
 // Brings the scores up to date, and then mends each topic's mesh.
 pub fn Node.heartbeat(edit self, now: Duration) -> Upkeep {
   // Nobody is invited with a negative score, or during a waiting period.
@@ -249,7 +251,7 @@ fn Node.fill(edit self, topic: Topic, now: Duration) -> List<Invitation> {
   candidates = @candidates(topic, now)
   if candidates.is_empty() { return [] }
 
-  partners = @partners(topic)
+  partners = @partners_as_candidates(topic)
   places = max(@tuning.mesh_size - partners.size, 0)
   reserved = max(@tuning.mesh_own - count_dialed(partners), 0)
   selection = select(candidates, places, reserved, edit @rng)
@@ -370,7 +372,7 @@ fn Node.trim(edit self, topic: Topic, now: Duration) -> List<Dismissal> {
   proof roster_counts_partners(@meshes, @neighbors, topic)
   if @meshes.positions(topic).size <= @tuning.mesh_max { return [] }
 
-  partners = @partners(topic)
+  partners = @partners_as_candidates(topic)
   spec crowd = partners
   selection = select(partners, @tuning.mesh_size, @tuning.mesh_own, edit @rng)
   var dismissals = List<Dismissal>()

@@ -4,7 +4,6 @@ import ./ids { Peer, Topic }
 import ./neighbor { Neighbor, has_waited }
 import ./node { Dismissal, Invitation, Reason }
 import ./reputation { Reputation, exact_score }
-import ./roster { Roster, is_ascending }
 import ./tuning { Tuning }
 
 pub type Neighbors = Map<Peer, Neighbor>
@@ -20,69 +19,6 @@ pub spec fn partner_count(neighbors: Neighbors, topic: Topic) -> Int {
 // Counts the partners that the node chose itself.
 pub spec fn own_count(neighbors: Neighbors, topic: Topic) -> Int {
   neighbors.count((_, one) => one.is_partner(topic) and one.is_dialed())
-}
-
-// The roster has each topic's partners, and nobody else.
-pub spec fn lists_partners(meshes: Roster, neighbors: Neighbors) -> Bool {
-  every topic: Topic {
-    every at: Int {
-      meshes.has(topic, at)
-        == (0 <= at < neighbors.size and neighbors.value_at(at).is_partner(topic))
-    }
-  }
-}
-
-// So counting the roster's entries counts the partners.
-pub proof fn roster_counts_partners(meshes: Roster, neighbors: Neighbors, topic: Topic) {
-  require lists_partners(meshes, neighbors)
-  claim meshes.positions(topic).size == partner_count(neighbors, topic)
-  claim meshes.positions(topic).count(at => neighbors.value_at(at).is_dialed())
-    == own_count(neighbors, topic)
-
-  counts_up_to(meshes.positions(topic), neighbors, topic, neighbors.size)
-}
-
-proof fn counts_up_to(positions: [Int], neighbors: Neighbors, topic: Topic, end: Int) {
-  require 0 <= end <= neighbors.size, is_ascending(positions)
-  require every at in positions { 0 <= at < end and neighbors.value_at(at).is_partner(topic) }
-  require every at in 0..end {
-    if neighbors.value_at(at).is_partner(topic) { positions.has(at) }
-  }
-
-  decreases end
-  claim positions.size
-    == neighbors.entry_list()[..end].count(entry => entry.value.is_partner(topic))
-  claim positions.count(at => neighbors.value_at(at).is_dialed())
-    == neighbors.entry_list()[..end]
-      .count(entry => entry.value.is_partner(topic) and entry.value.is_dialed())
-
-  if end == 0 { return }
-
-  if neighbors.value_at(end - 1).is_partner(topic) {
-    counts_up_to(positions[..positions.size - 1], neighbors, topic, end - 1)
-  } else {
-    counts_up_to(positions, neighbors, topic, end - 1)
-  }
-}
-
-// For each of the topics, the roster has whoever shares it or is judged for it, and maybe others.
-pub spec fn lists_subscribers(
-  subscribers: Roster,
-  neighbors: Neighbors,
-  topics: Set<Topic>,
-) -> Bool {
-  every topic in topics {
-    every at in 0..neighbors.size {
-      if neighbors.value_at(at).shares(topic) or neighbors.value_at(at).is_judged(topic) {
-        subscribers.has(topic, at)
-      }
-    }
-  }
-    and every topic: Topic {
-      every at: Int {
-        if subscribers.has(topic, at) { 0 <= at < neighbors.size }
-      }
-    }
 }
 
 // It isn't a partner, and only its score could stand in the way of inviting it.

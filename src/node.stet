@@ -11,8 +11,7 @@ import ./mending {
 import ./mesh {
   Neighbors, changes_only_place, changes_only_record, has_no_negative_partner, has_no_verdict_due,
   lets_none_off, was_judged, is_available, is_in_mesh, is_left_out, is_mended, is_true_reason,
-  is_truthful, lists_joiners, lists_leavers, lists_partners, lists_subscribers, own_count,
-  partner_count, roster_counts_partners, was_overcrowded,
+  is_truthful, lists_joiners, lists_leavers, own_count, partner_count, was_overcrowded,
 }
 import ./neighbor {
   Connection, Neighbor, Refusal, admits_fairly, ages_judging, ages_once, answers_duty, has_waited,
@@ -20,6 +19,7 @@ import ./neighbor {
 }
 import ./reputation { Reputation, exact_score }
 import ./roster { Roster }
+import ./roster_terms { is_roster_of_partners, is_roster_of_subscribers, roster_counts_partners }
 import ./selection { Candidate, Selection, count_dialed, select }
 import ./tuning { Points, Tuning }
 
@@ -32,8 +32,8 @@ pub type Node {
   subscribers: Roster = Roster(),  // for each of its topics, the neighbors that have ever shared it
   rng: random.Rng,
 }
-  claim lists_partners(@meshes, @neighbors)
-  claim lists_subscribers(@subscribers, @neighbors, @topics.value)
+  claim is_roster_of_partners(@meshes, @neighbors)
+  claim is_roster_of_subscribers(@subscribers, @neighbors, @topics.value)
 
   // No neighbor is forgotten, and nothing shortens a waiting period.
   claim every method {
@@ -273,7 +273,7 @@ pub fn Node.forgive(edit self, peer: Peer, now: Duration) {
   @neighbors[peer].withdraw_duties(now)
 }
 
-pub fn Node.partners(self, topic: Topic) -> List<Candidate> {
+pub fn Node.partners_as_candidates(self, topic: Topic) -> List<Candidate> {
   claim every one in result {
     @neighbors.get(one.peer) is some(known) and known.is_partner(topic) and describes(one, known)
   }
@@ -303,7 +303,7 @@ pub fn Node.partners(self, topic: Topic) -> List<Candidate> {
 }
 
 // Returns the partners without reading their scores, which sending a message has no use for.
-fn Node.mesh_peers(self, topic: Topic) -> List<Peer> {
+fn Node.partners(self, topic: Topic) -> List<Peer> {
   claim every peer: Peer { result.has(peer) == is_in_mesh(@neighbors, peer, topic) }
 
   @meshes.positions(topic).map(at => @neighbors.key_at(at))
@@ -346,7 +346,7 @@ pub fn Node.publish(edit self, id: MessageId, topic: Topic, now: Duration) -> Li
   claim every peer: Peer { result.has(peer) == is_in_mesh(@neighbors, peer, topic) }
 
   @seen[id] = Sighting { topic, at: now }
-  @mesh_peers(topic)
+  @partners(topic)
 }
 
 pub fn Node.receive_message(edit self, from: Peer, message: Message, now: Duration) -> Reception {
@@ -407,7 +407,7 @@ pub fn Node.receive_message(edit self, from: Peer, message: Message, now: Durati
 
   sender.reward_first(@tuning)
   @seen[message.id] = Sighting { topic: message.topic, at: now }
-  :first(@mesh_peers(message.topic).filter(peer => peer != from))
+  :first(@partners(message.topic).filter(peer => peer != from))
 }
 
 // Rubbish costs its penalty, a first delivery earns its credit, and nothing else moves.

@@ -14,7 +14,7 @@ fn node_with(neighbors: Int, dialed: Int = 0, seed: Int = 0) -> Node {
   node
 }
 
-fn Node.mesh(self) -> List<Int> { @partners(news).map(partner => Int(partner.peer)).sorted() }
+fn Node.mesh(self) -> List<Int> { @partners(news).map(peer => Int(peer)).sorted() }
 
 fn Node.accept_all(edit self, peers: [Int]) {
   for peer in peers {
@@ -27,7 +27,7 @@ test "a heartbeat fills the mesh, with dialed neighbors among the partners" (see
   upkeep = node.heartbeat(0s)
   expect upkeep.invitations.map(invitation => Int(invitation.peer)).sorted() == node.mesh()
   expect node.mesh().size == 4 and node.mesh()[..2] == [0, 1]
-  expect node.partners(sport).is_empty()
+  expect node.partners_as_candidates(sport).is_empty()
   expect node.heartbeat(1s) == Upkeep {}
 }
 
