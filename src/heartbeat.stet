@@ -71,20 +71,20 @@ pub fn Node.heartbeat(edit self, now: Duration) -> Upkeep {
 
   var upkeep = Upkeep {}
   topics = @topics.keys()
-  for at, topic in topics {
+  for index, topic in topics {
     invariant changes_only_meshes(aged, @neighbors)
     invariant every invitation in upkeep.invitations { was_fair(invitation, aged, now) }
-    invariant every i in at..topics.size { keeps_mesh(old @neighbors, @neighbors, topics[i]) }
-    invariant every i in 0..at {
+    invariant every i in index..topics.size { keeps_mesh(old @neighbors, @neighbors, topics[i]) }
+    invariant every i in 0..index {
       is_mended(old @neighbors, @neighbors, topics[i], now, @tuning)
     }
 
-    invariant every i in 0..at {
+    invariant every i in 0..index {
       lists_leavers(upkeep.dismissals, old @neighbors, @neighbors, topics[i])
     }
 
     invariant every one in upkeep.dismissals {
-      every i in at..topics.size { one.topic != topics[i] }
+      every i in index..topics.size { one.topic != topics[i] }
     }
 
     invariant every one in upkeep.dismissals { is_truthful(one, @neighbors, now, @tuning) }
@@ -94,7 +94,7 @@ pub fn Node.heartbeat(edit self, now: Duration) -> Upkeep {
       }
     }
 
-    invariant every i in 0..at {
+    invariant every i in 0..index {
       lists_joiners(upkeep.invitations, old @neighbors, @neighbors, topics[i])
     }
 
@@ -102,9 +102,9 @@ pub fn Node.heartbeat(edit self, now: Duration) -> Upkeep {
       @topics.has(other) or keeps_mesh(old @neighbors, @neighbors, other)
     }
 
-    invariant every i in at..topics.size { keeps_judging(aged, @neighbors, topics[i]) }
-    invariant every i in 0..at { has_no_verdict_due(@neighbors, topics[i], now) }
-    invariant every i in 0..at {
+    invariant every i in index..topics.size { keeps_judging(aged, @neighbors, topics[i]) }
+    invariant every i in 0..index { has_no_verdict_due(@neighbors, topics[i], now) }
+    invariant every i in 0..index {
       lets_none_off(upkeep.dismissals, aged, @neighbors, topics[i], now)
     }
 
@@ -113,7 +113,7 @@ pub fn Node.heartbeat(edit self, now: Duration) -> Upkeep {
     spec before = @neighbors
     changes = @mend(topic, now)
     proof mending.mended_from(old @neighbors, before, @neighbors, topic, now, @tuning)
-    prove every i in 0..at {
+    prove every i in 0..index {
       is_mended(old @neighbors, @neighbors, topics[i], now, @tuning)
     } by {
       mending.stays_mended(old @neighbors, before, @neighbors, topics[i], now, @tuning)
@@ -185,7 +185,7 @@ fn Node.dismiss_negative(edit self, topic: Topic, now: Duration) -> List<Dismiss
 
   var dismissals = List<Dismissal>()
   culprits = @culprits(topic)
-  for at, culprit in culprits {
+  for index, culprit in culprits {
     invariant changes_only_meshes(old @neighbors, @neighbors)
     invariant every peer, before in old @neighbors {
       (before.is_judged(topic) and before.reputation.is_negative())
@@ -193,8 +193,8 @@ fn Node.dismiss_negative(edit self, topic: Topic, now: Duration) -> List<Dismiss
     }
 
     // Those that have been dismissed are judged no longer, and the rest still are.
-    invariant every i in 0..at { not @neighbors[culprits[i]].is_judged(topic) }
-    invariant every i in at..culprits.size { @neighbors[culprits[i]].is_judged(topic) }
+    invariant every i in 0..index { not @neighbors[culprits[i]].is_judged(topic) }
+    invariant every i in index..culprits.size { @neighbors[culprits[i]].is_judged(topic) }
 
     reason = misconduct(@neighbors[culprit].reputation) else panic("a culprit's score is negative")
     dismissals.push(@dismiss(culprit, topic, reason, now))
@@ -218,10 +218,10 @@ fn Node.culprits(self, topic: Topic) -> List<Peer> {
 
   claim result.all_distinct(peer => peer)
 
-  @concerned(topic).filter_map(at => {
-    neighbor = @neighbors.value_at(at)
+  @concerned(topic).filter_map(position => {
+    neighbor = @neighbors.value_at(position)
     is_culprit = neighbor.reputation.is_negative() and neighbor.is_judged(topic)
-    if is_culprit { @neighbors.key_at(at) } else { none }
+    if is_culprit { @neighbors.key_at(position) } else { none }
   })
 }
 
@@ -257,23 +257,23 @@ fn Node.fill(edit self, topic: Topic, now: Duration) -> List<Invitation> {
   selection = select(candidates, places, reserved, edit @rng)
 
   var invitations = List<Invitation>()
-  for at, chosen in selection.chosen {
+  for index, chosen in selection.chosen {
     invariant changes_only_meshes(old @neighbors, @neighbors)
     invariant keeps_other_meshes(old @neighbors, @neighbors, topic)
     invariant every invitation in invitations { was_fair(invitation, old @neighbors, now) }
     invariant every peer, before in old @neighbors {
       @neighbors[peer].is_partner(topic)
-        == (before.is_partner(topic) or any i in 0..at { selection.chosen[i].peer == peer })
+        == (before.is_partner(topic) or any i in 0..index { selection.chosen[i].peer == peer })
     }
 
-    invariant every i in at..selection.chosen.size {
+    invariant every i in index..selection.chosen.size {
       identical(@neighbors[selection.chosen[i].peer], (old @neighbors)[selection.chosen[i].peer])
     }
 
     invariant own_count(@neighbors, topic)
-      == own_count(old @neighbors, topic) + selection.chosen[..at].count(one => one.is_dialed)
+      == own_count(old @neighbors, topic) + selection.chosen[..index].count(one => one.is_dialed)
 
-    invariant partner_count(@neighbors, topic) == partner_count(old @neighbors, topic) + at
+    invariant partner_count(@neighbors, topic) == partner_count(old @neighbors, topic) + index
     invariant lists_joiners(invitations, old @neighbors, @neighbors, topic)
     invariant every peer, before in old @neighbors {
       identical(@neighbors[peer], before)
@@ -346,10 +346,10 @@ fn Node.candidates(self, topic: Topic, now: Duration) -> List<Candidate> {
 
   claim result.all_distinct(one => one.peer)
 
-  @concerned(topic).filter_map(at => {
-    neighbor = @neighbors.value_at(at)
+  @concerned(topic).filter_map(position => {
+    neighbor = @neighbors.value_at(position)
     is_eligible = not neighbor.is_partner(topic) and neighbor.refusal(topic, now) is none
-    if is_eligible { as_candidate(@neighbors.key_at(at), neighbor) } else { none }
+    if is_eligible { as_candidate(@neighbors.key_at(position), neighbor) } else { none }
   })
 }
 
@@ -376,18 +376,19 @@ fn Node.trim(edit self, topic: Topic, now: Duration) -> List<Dismissal> {
   spec crowd = partners
   selection = select(partners, @tuning.mesh_size, @tuning.mesh_own, edit @rng)
   var dismissals = List<Dismissal>()
-  for at, spare in selection.passed_over {
+  for index, spare in selection.passed_over {
     invariant changes_only_meshes(old @neighbors, @neighbors)
     invariant every peer, before in old @neighbors {
       @neighbors[peer].is_partner(topic)
         == (before.is_partner(topic)
-          and not any i in 0..at { selection.passed_over[i].peer == peer })
+          and not any i in 0..index { selection.passed_over[i].peer == peer })
     }
 
     invariant own_count(@neighbors, topic)
-      == own_count(old @neighbors, topic) - selection.passed_over[..at].count(one => one.is_dialed)
+      == own_count(old @neighbors, topic)
+        - selection.passed_over[..index].count(one => one.is_dialed)
 
-    invariant partner_count(@neighbors, topic) == partner_count(old @neighbors, topic) - at
+    invariant partner_count(@neighbors, topic) == partner_count(old @neighbors, topic) - index
 
     prove @neighbors[spare.peer].is_partner(topic)
       and @neighbors[spare.peer].is_dialed() == spare.is_dialed

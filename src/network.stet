@@ -160,8 +160,10 @@ fn Network.beat(edit self, peer: Peer) {
     @send(peer, invitation.peer, :invitation(invitation.topic))
   }
 
-  for at, dismissal in upkeep.dismissals {
-    invariant every one in upkeep.dismissals[..at] { is_noted(@history.journal, @now, peer, one) }
+  for index, dismissal in upkeep.dismissals {
+    invariant every one in upkeep.dismissals[..index] {
+      is_noted(@history.journal, @now, peer, one)
+    }
 
     @note(peer, :dismissed(dismissal))
     if @is_up(peer, dismissal.peer) { @send(peer, dismissal.peer, :rejection(dismissal.topic)) }

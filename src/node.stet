@@ -196,10 +196,10 @@ pub fn Node.gain_link(edit self, peer: Peer, take connection: Connection) {
   in_common = @topics.intersection(connection.topics.value)
   for topic in in_common {
     invariant every listed: Topic {
-      every at: Int {
-        @subscribers.has(listed, at)
-          == ((old @subscribers).has(listed, at)
-            or (at == position and in_common.has(listed) and not _rest.has(listed)))
+      every other: Int {
+        @subscribers.has(listed, other)
+          == ((old @subscribers).has(listed, other)
+            or (other == position and in_common.has(listed) and not _rest.has(listed)))
       }
     }
 
@@ -238,10 +238,10 @@ pub fn Node.lose_link(edit self, peer: Peer, now: Duration) {
   edit neighbor = @neighbors[peer]
   for topic, _ in neighbor.partner_since {
     invariant every listed: Topic {
-      every at: Int {
-        @meshes.has(listed, at)
-          == ((old @meshes).has(listed, at)
-            and not (at == position and neighbor.is_partner(listed) and not _rest.has(listed)))
+      every other: Int {
+        @meshes.has(listed, other)
+          == ((old @meshes).has(listed, other)
+            and not (other == position and neighbor.is_partner(listed) and not _rest.has(listed)))
       }
     }
 
@@ -289,16 +289,18 @@ pub fn Node.partners_as_candidates(self, topic: Topic) -> List<Candidate> {
   claim result.count(one => one.is_dialed) == own_count(@neighbors, topic)
 
   positions = @meshes.positions(topic)
-  partners = positions.map(at => as_candidate(@neighbors.key_at(at), @neighbors.value_at(at)))
+  partners = positions.map(
+    position => as_candidate(@neighbors.key_at(position), @neighbors.value_at(position))
+  )
 
   proof roster_counts_partners(@meshes, @neighbors, topic)
-  prove every at: Int { positions.has(at) == @meshes.has(topic, at) }
+  prove every position: Int { positions.has(position) == @meshes.has(topic, position) }
   prove every i in 0..positions.size {
     partners[i].is_dialed == @neighbors.value_at(positions[i]).is_dialed()
   }
 
   prove partners.count(one => one.is_dialed)
-    == positions.count(at => @neighbors.value_at(at).is_dialed())
+    == positions.count(position => @neighbors.value_at(position).is_dialed())
   partners
 }
 
@@ -306,21 +308,21 @@ pub fn Node.partners_as_candidates(self, topic: Topic) -> List<Candidate> {
 fn Node.partners(self, topic: Topic) -> List<Peer> {
   claim every peer: Peer { result.has(peer) == is_in_mesh(@neighbors, peer, topic) }
 
-  @meshes.positions(topic).map(at => @neighbors.key_at(at))
+  @meshes.positions(topic).map(position => @neighbors.key_at(position))
 }
 
 // Returns the positions of the only neighbors that the topic can concern.
 fn Node.concerned(self, topic: Topic) -> [Int] {
   proved require @topics.has(topic)
-  claim every at in result { 0 <= at < @neighbors.size }
+  claim every position in result { 0 <= position < @neighbors.size }
   claim every j in 0..result.size {
     every i in 0..j { @neighbors.key_at(result[i]) != @neighbors.key_at(result[j]) }
   }
 
   claim every peer, known in @neighbors {
     if known.shares(topic) or known.is_judged(topic) {
-      any at in result {
-        @neighbors.key_at(at) == peer and identical(@neighbors.value_at(at), known)
+      any position in result {
+        @neighbors.key_at(position) == peer and identical(@neighbors.value_at(position), known)
       }
     }
   }

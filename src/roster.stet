@@ -35,8 +35,8 @@ pub fn Roster.add(edit self, topic: Topic, position: Int) {
   }
 
   edit positions = @by_topic.get_or_insert(topic, [])
-  at = positions.partition_point(other => other < position)
-  if positions.get(at) != position { positions.insert(at, position) }
+  index = positions.partition_point(other => other < position)
+  if positions.get(index) != position { positions.insert(index, position) }
 }
 
 pub fn Roster.remove(edit self, topic: Topic, position: Int) {
@@ -48,6 +48,6 @@ pub fn Roster.remove(edit self, topic: Topic, position: Int) {
   }
 
   edit positions = @by_topic.get(topic) else return
-  at = positions.partition_point(other => other < position)
-  if positions.get(at) == position { _ = positions.remove(at) }
+  index = positions.partition_point(other => other < position)
+  if positions.get(index) == position { _ = positions.remove(index) }
 }

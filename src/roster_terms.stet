@@ -6,9 +6,9 @@ import ./roster { Roster, is_ascending }
 // The roster has each topic's partners, and nobody else.
 pub spec fn is_roster_of_partners(meshes: Roster, neighbors: Neighbors) -> Bool {
   every topic: Topic {
-    every at: Int {
-      meshes.has(topic, at)
-        == (0 <= at < neighbors.size and neighbors.value_at(at).is_partner(topic))
+    every position: Int {
+      meshes.has(topic, position)
+        == (0 <= position < neighbors.size and neighbors.value_at(position).is_partner(topic))
     }
   }
 }
@@ -17,7 +17,7 @@ pub spec fn is_roster_of_partners(meshes: Roster, neighbors: Neighbors) -> Bool 
 pub proof fn roster_counts_partners(meshes: Roster, neighbors: Neighbors, topic: Topic) {
   require is_roster_of_partners(meshes, neighbors)
   claim meshes.positions(topic).size == partner_count(neighbors, topic)
-  claim meshes.positions(topic).count(at => neighbors.value_at(at).is_dialed())
+  claim meshes.positions(topic).count(position => neighbors.value_at(position).is_dialed())
     == own_count(neighbors, topic)
 
   counts_up_to(meshes.positions(topic), neighbors, topic, neighbors.size)
@@ -25,15 +25,18 @@ pub proof fn roster_counts_partners(meshes: Roster, neighbors: Neighbors, topic:
 
 proof fn counts_up_to(positions: [Int], neighbors: Neighbors, topic: Topic, end: Int) {
   require 0 <= end <= neighbors.size, is_ascending(positions)
-  require every at in positions { 0 <= at < end and neighbors.value_at(at).is_partner(topic) }
-  require every at in 0..end {
-    if neighbors.value_at(at).is_partner(topic) { positions.has(at) }
+  require every position in positions {
+    0 <= position < end and neighbors.value_at(position).is_partner(topic)
+  }
+
+  require every position in 0..end {
+    if neighbors.value_at(position).is_partner(topic) { positions.has(position) }
   }
 
   decreases end
   claim positions.size
     == neighbors.entry_list()[..end].count(entry => entry.value.is_partner(topic))
-  claim positions.count(at => neighbors.value_at(at).is_dialed())
+  claim positions.count(position => neighbors.value_at(position).is_dialed())
     == neighbors.entry_list()[..end]
       .count(entry => entry.value.is_partner(topic) and entry.value.is_dialed())
 
@@ -53,15 +56,16 @@ pub spec fn is_roster_of_subscribers(
   topics: Set<Topic>,
 ) -> Bool {
   every topic in topics {
-    every at in 0..neighbors.size {
-      if neighbors.value_at(at).shares(topic) or neighbors.value_at(at).is_judged(topic) {
-        subscribers.has(topic, at)
+    every position in 0..neighbors.size {
+      if neighbors.value_at(position).shares(topic)
+          or neighbors.value_at(position).is_judged(topic) {
+        subscribers.has(topic, position)
       }
     }
   }
     and every topic: Topic {
-      every at: Int {
-        if subscribers.has(topic, at) { 0 <= at < neighbors.size }
+      every position: Int {
+        if subscribers.has(topic, position) { 0 <= position < neighbors.size }
       }
     }
 }

@@ -64,19 +64,19 @@ pub fn select(
   var open_left = max(places - reserved_left, 0)
   var selection = Selection {}
   spec owed = reserved_left
-  for at, candidate in candidates {
+  for index, candidate in candidates {
     invariant reserved_left >= 0 and open_left >= 0
-    invariant reserved_left == max(owed - candidates[..at].count(one => one.is_dialed), 0)
+    invariant reserved_left == max(owed - candidates[..index].count(one => one.is_dialed), 0)
     invariant selection.chosen.count(one => one.is_dialed) + reserved_left >= owed
     invariant selection.chosen.size + reserved_left + open_left == max(places, owed)
-    invariant is_permutation(selection.chosen + selection.passed_over, candidates[..at])
+    invariant is_permutation(selection.chosen + selection.passed_over, candidates[..index])
 
     invariant selection.chosen.count(one => one.is_dialed)
         + selection.passed_over.count(one => one.is_dialed)
-      == candidates[..at].count(one => one.is_dialed)
+      == candidates[..index].count(one => one.is_dialed)
     invariant selection.passed_over.is_empty() or open_left == 0
     invariant every winner in selection.chosen {
-      every later in candidates[at..] { winner.score >= later.score }
+      every later in candidates[index..] { winner.score >= later.score }
     }
 
     invariant every winner in selection.chosen {
