@@ -84,10 +84,9 @@ fn Node.recipients(self, topic: Topic) -> List<Peer> {
   proved require @topics.has(topic)
   claim every peer: Peer { result.has(peer) == is_told(@neighbors, peer, topic) }
 
-  @concerned(topic).filter_map(position => {
-    neighbor = @neighbors.value_at(position)
+  @pick_subscribers(topic, (peer, neighbor) => {
     is_eligible = neighbor.shares(topic) and not neighbor.reputation.is_negative()
-    if is_eligible { @neighbors.key_at(position) } else { none }
+    if is_eligible { peer } else { none }
   })
 }
 

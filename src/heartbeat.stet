@@ -218,10 +218,9 @@ fn Node.culprits(self, topic: Topic) -> List<Peer> {
 
   claim result.all_distinct(peer => peer)
 
-  @concerned(topic).filter_map(position => {
-    neighbor = @neighbors.value_at(position)
+  @pick_subscribers(topic, (peer, neighbor) => {
     is_culprit = neighbor.reputation.is_negative() and neighbor.is_judged(topic)
-    if is_culprit { @neighbors.key_at(position) } else { none }
+    if is_culprit { peer } else { none }
   })
 }
 
@@ -346,10 +345,9 @@ fn Node.candidates(self, topic: Topic, now: Duration) -> List<Candidate> {
 
   claim result.all_distinct(one => one.peer)
 
-  @concerned(topic).filter_map(position => {
-    neighbor = @neighbors.value_at(position)
+  @pick_subscribers(topic, (peer, neighbor) => {
     is_eligible = not neighbor.is_partner(topic) and neighbor.refusal(topic, now) is none
-    if is_eligible { as_candidate(@neighbors.key_at(position), neighbor) } else { none }
+    if is_eligible { as_candidate(peer, neighbor) } else { none }
   })
 }
 
@@ -369,8 +367,7 @@ fn Node.trim(edit self, topic: Topic, now: Duration) -> List<Dismissal> {
       or identical(@neighbors[peer], before)
   }
 
-  proof roster_counts_partners(@meshes, @neighbors, topic)
-  if @meshes.positions(topic).size <= @tuning.mesh_max { return [] }
+  if @count_partners(topic) <= @tuning.mesh_max { return [] }
 
   partners = @partners_as_candidates(topic)
   spec crowd = partners

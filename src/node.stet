@@ -1,6 +1,6 @@
 // The rules that one node follows. It has no clock and no network: each method is told what
 // happened and when, and returns what the node has to send.
-part gossip, heartbeat
+part gossip, heartbeat, lookup
 
 import random
 import ./ids { MessageId, Peer, Topic }
@@ -19,7 +19,9 @@ import ./neighbor {
 }
 import ./reputation { Reputation, exact_score }
 import ./roster { Roster }
-import ./roster_terms { is_roster_of_partners, is_roster_of_subscribers, roster_counts_partners }
+import ./roster_terms {
+  is_roster_of_partners, is_roster_of_subscribers, roster_counts_partners, roster_misses_nobody,
+}
 import ./selection { Candidate, Selection, count_dialed, select }
 import ./tuning { Points, Tuning }
 
@@ -273,72 +275,6 @@ pub fn Node.forgive(edit self, peer: Peer, now: Duration) {
   @neighbors[peer].withdraw_duties(now)
 }
 
-pub fn Node.partners_as_candidates(self, topic: Topic) -> List<Candidate> {
-  claim every one in result {
-    @neighbors.get(one.peer) is some(known) and known.is_partner(topic) and describes(one, known)
-  }
-
-  claim every peer, known in @neighbors {
-    if known.is_partner(topic) {
-      any one in result { one.peer == peer }
-    }
-  }
-
-  claim result.all_distinct(one => one.peer)
-  claim result.size == partner_count(@neighbors, topic)
-  claim result.count(one => one.is_dialed) == own_count(@neighbors, topic)
-
-  positions = @meshes.positions(topic)
-  partners = positions.map(
-    position => as_candidate(@neighbors.key_at(position), @neighbors.value_at(position))
-  )
-
-  proof roster_counts_partners(@meshes, @neighbors, topic)
-  prove every position: Int { positions.has(position) == @meshes.has(topic, position) }
-  prove every i in 0..positions.size {
-    partners[i].is_dialed == @neighbors.value_at(positions[i]).is_dialed()
-  }
-
-  prove partners.count(one => one.is_dialed)
-    == positions.count(position => @neighbors.value_at(position).is_dialed())
-  partners
-}
-
-// Returns the partners without reading their scores, which sending a message has no use for.
-fn Node.partners(self, topic: Topic) -> List<Peer> {
-  claim every peer: Peer { result.has(peer) == is_in_mesh(@neighbors, peer, topic) }
-
-  @meshes.positions(topic).map(position => @neighbors.key_at(position))
-}
-
-// Returns the positions of the only neighbors that the topic can concern.
-fn Node.concerned(self, topic: Topic) -> [Int] {
-  proved require @topics.has(topic)
-  claim every position in result { 0 <= position < @neighbors.size }
-  claim every j in 0..result.size {
-    every i in 0..j { @neighbors.key_at(result[i]) != @neighbors.key_at(result[j]) }
-  }
-
-  claim every peer, known in @neighbors {
-    if known.shares(topic) or known.is_judged(topic) {
-      any position in result {
-        @neighbors.key_at(position) == peer and identical(@neighbors.value_at(position), known)
-      }
-    }
-  }
-
-  @subscribers.positions(topic)
-}
-
-spec fn describes(candidate: Candidate, neighbor: Neighbor) -> Bool {
-  candidate.score.units == exact_score(neighbor.reputation)
-    and candidate.is_dialed == neighbor.is_dialed()
-}
-
-fn as_candidate(peer: Peer, neighbor: Neighbor) -> Candidate {
-  Candidate { peer, score: neighbor.reputation.score(), is_dialed: neighbor.is_dialed() }
-}
-
 // Returns the partners to send one of the node's own messages to.
 pub fn Node.publish(edit self, id: MessageId, topic: Topic, now: Duration) -> List<Peer> {
   // Nobody can earn credit by sending it back.
@@ -510,8 +446,7 @@ fn Node.refusal(self, peer: Peer, topic: Topic, now: Duration) -> Refusal? {
 
   neighbor = @neighbors[peer]
   if neighbor.refusal(topic, now) is some(refusal) { return refusal }
-  proof roster_counts_partners(@meshes, @neighbors, topic)
-  is_full = @meshes.positions(topic).size >= @tuning.mesh_max
+  is_full = @count_partners(topic) >= @tuning.mesh_max
   if is_full and not neighbor.is_dialed() { return :mesh_full }
   none
 }
@@ -529,8 +464,4 @@ pub fn Node.receive_rejection(edit self, from: Peer, topic: Topic, now: Duration
 fn Node.keep_out(edit self, peer: Peer, topic: Topic, now: Duration) {
   @meshes.remove(topic, position_of(@neighbors, peer))
   @neighbors[peer].keep_out(topic, now + @tuning.wait)
-}
-
-fn position_of(neighbors: Neighbors, peer: Peer) -> Int {
-  neighbors.position(peer) else panic("a peer needs a link before it can do anything")
 }

@@ -13,7 +13,28 @@ pub spec fn is_roster_of_partners(meshes: Roster, neighbors: Neighbors) -> Bool 
   }
 }
 
-// So counting the roster's entries counts the partners.
+// For each of the topics, the roster has whoever shares it or is judged for it, and maybe others.
+pub spec fn is_roster_of_subscribers(
+  subscribers: Roster,
+  neighbors: Neighbors,
+  topics: Set<Topic>,
+) -> Bool {
+  every topic in topics {
+    every position in 0..neighbors.size {
+      if neighbors.value_at(position).shares(topic)
+          or neighbors.value_at(position).is_judged(topic) {
+        subscribers.has(topic, position)
+      }
+    }
+  }
+    and every topic: Topic {
+      every position: Int {
+        if subscribers.has(topic, position) { 0 <= position < neighbors.size }
+      }
+    }
+}
+
+// Counting the roster's entries counts the partners.
 pub proof fn roster_counts_partners(meshes: Roster, neighbors: Neighbors, topic: Topic) {
   require is_roster_of_partners(meshes, neighbors)
   claim meshes.positions(topic).size == partner_count(neighbors, topic)
@@ -49,23 +70,29 @@ proof fn counts_up_to(positions: [Int], neighbors: Neighbors, topic: Topic, end:
   }
 }
 
-// For each of the topics, the roster has whoever shares it or is judged for it, and maybe others.
-pub spec fn is_roster_of_subscribers(
+// Going through the roster reaches each neighbor that the topic can concern, and nobody twice.
+pub proof fn roster_misses_nobody(
   subscribers: Roster,
   neighbors: Neighbors,
   topics: Set<Topic>,
-) -> Bool {
-  every topic in topics {
-    every position in 0..neighbors.size {
-      if neighbors.value_at(position).shares(topic)
-          or neighbors.value_at(position).is_judged(topic) {
-        subscribers.has(topic, position)
+  topic: Topic,
+) {
+  spec positions = subscribers.positions(topic)
+
+  require is_roster_of_subscribers(subscribers, neighbors, topics), topics.has(topic)
+
+  claim every position in positions { 0 <= position < neighbors.size }
+  claim every j in 0..positions.size {
+    every i in 0..j {
+      neighbors.key_at(positions[i]) != neighbors.key_at(positions[j])
+    }
+  }
+
+  claim every peer, known in neighbors {
+    if known.shares(topic) or known.is_judged(topic) {
+      any position in positions {
+        neighbors.key_at(position) == peer and identical(neighbors.value_at(position), known)
       }
     }
   }
-    and every topic: Topic {
-      every position: Int {
-        if subscribers.has(topic, position) { 0 <= position < neighbors.size }
-      }
-    }
 }
