@@ -375,6 +375,11 @@ fn Node.trim(edit self, topic: Topic, now: Duration) -> List<Dismissal> {
   var dismissals = List<Dismissal>()
   for index, spare in selection.passed_over {
     invariant changes_only_meshes(old @neighbors, @neighbors)
+    invariant keeps_other_meshes(old @neighbors, @neighbors, topic)
+    invariant every one in dismissals {
+      one.topic == topic and one.reason == :surplus and is_truthful(one, @neighbors, now, @tuning)
+    }
+
     invariant every peer, before in old @neighbors {
       @neighbors[peer].is_partner(topic)
         == (before.is_partner(topic)
@@ -405,6 +410,7 @@ fn Node.trim(edit self, topic: Topic, now: Duration) -> List<Dismissal> {
   dismissals
 }
 
+// Unlike a refusal or a rejection, a dismissal also ends the judging of a former partner.
 fn Node.dismiss(edit self, peer: Peer, topic: Topic, reason: Reason, now: Duration) -> Dismissal {
   proved require @neighbors.get(peer) is some(known)
     and known.is_judged(topic)
@@ -414,39 +420,24 @@ fn Node.dismiss(edit self, peer: Peer, topic: Topic, reason: Reason, now: Durati
   claim result.peer == peer and result.topic == topic and result.reason == reason
   claim is_truthful(result, @neighbors, now, @tuning)
   claim changes_only_record(old @neighbors, @neighbors, peer)
-
-  claim partner_count(@neighbors, topic)
-    == partner_count(old @neighbors, topic) - Int((old @neighbors)[peer].is_partner(topic))
-  claim own_count(@neighbors, topic)
-    == own_count(old @neighbors, topic)
-      - Int((old @neighbors)[peer].is_partner(topic) and (old @neighbors)[peer].is_dialed())
+  claim leaves_mesh(old @neighbors, @neighbors, peer, topic)
 
   @keep_out(peer, topic, now)
-  spec kept_out = @neighbors
-  prove changes_only_record(old @neighbors, kept_out, peer)
-  prove changes_only_meshes(old @neighbors, kept_out)
-  prove keeps_other_meshes(old @neighbors, kept_out, topic)
-  prove not kept_out[peer].is_partner(topic)
-  prove partner_count(kept_out, topic)
-    == partner_count(old @neighbors, topic) - Int((old @neighbors)[peer].is_partner(topic))
-  prove own_count(kept_out, topic)
-    == own_count(old @neighbors, topic)
-      - Int((old @neighbors)[peer].is_partner(topic) and (old @neighbors)[peer].is_dialed())
+  @stop_judging(peer, topic)
 
-  @neighbors[peer].stop_judging(topic)
-  prove changes_only_record(kept_out, @neighbors, peer)
-  prove changes_only_meshes(kept_out, @neighbors)
-  prove not @neighbors[peer].is_judged(topic)
-  prove every other: Topic { keeps_mesh(kept_out, @neighbors, other) }
-  prove every other: Topic {
-    other == topic
-      or @neighbors[peer].judged_until.get(other) == kept_out[peer].judged_until.get(other)
-  }
-
-  prove every other: Topic { other == topic or keeps_judging(kept_out, @neighbors, other) }
   neighbor = @neighbors[peer]
   waits_until = neighbor.waits_until[topic]
   Dismissal { peer, topic, reason, reputation: neighbor.reputation, waits_until }
+}
+
+fn Node.stop_judging(edit self, peer: Peer, topic: Topic) {
+  claim not @neighbors[peer].judged_until.has(topic)
+  claim changes_only_record(old @neighbors, @neighbors, peer)
+  claim changes_only_meshes(old @neighbors, @neighbors)
+  claim keeps_mesh(old @neighbors, @neighbors, topic)
+  claim keeps_other_meshes(old @neighbors, @neighbors, topic)
+
+  @neighbors[peer].stop_judging(topic)
 }
 
 spec fn was_fair(invitation: Invitation, neighbors: Neighbors, now: Duration) -> Bool {

@@ -1,9 +1,9 @@
 // What each step of a heartbeat does to a mesh, and the lemmas that add those steps up to the
 // promises in mesh.stet. None of this runs.
-import ./ids { Topic }
+import ./ids { Peer, Topic }
 import ./mesh {
-  Neighbors, adds_no_spare, is_available, is_left_out, is_mended, keeps_own, leaves_no_gap,
-  lets_none_off, lists_leavers, outranks, own_count, partner_count, prefers_best,
+  Neighbors, adds_no_spare, is_available, is_in_mesh, is_left_out, is_mended, keeps_own,
+  leaves_no_gap, lets_none_off, lists_leavers, outranks, own_count, partner_count, prefers_best,
 }
 import ./neighbor { admits_fairly, keeps_account, keeps_waits }
 import ./node { Dismissal }
@@ -46,6 +46,15 @@ pub spec fn keeps_other_meshes(earlier: Neighbors, later: Neighbors, topic: Topi
   every other: Topic {
     other == topic or (keeps_mesh(earlier, later, other) and keeps_judging(earlier, later, other))
   }
+}
+
+// The neighbor is out of the topic's mesh, and no longer counts there.
+pub spec fn leaves_mesh(earlier: Neighbors, later: Neighbors, peer: Peer, topic: Topic) -> Bool {
+  not is_in_mesh(later, peer, topic)
+    and earlier.get(peer) is some(before)
+    and partner_count(later, topic) == partner_count(earlier, topic) - Int(before.is_partner(topic))
+    and own_count(later, topic)
+      == own_count(earlier, topic) - Int(before.is_partner(topic) and before.is_dialed())
 }
 
 // The three steps of mending. First, the partners and former partners with negative scores go.

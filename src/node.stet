@@ -6,7 +6,7 @@ import random
 import ./ids { MessageId, Peer, Topic }
 import ./mending {
   changes_only_meshes, is_culled, is_filled, is_trimmed, keeps_judging, keeps_mesh,
-  keeps_other_meshes,
+  keeps_other_meshes, leaves_mesh,
 }
 import ./mesh {
   Neighbors, changes_only_place, changes_only_record, has_no_negative_partner, has_no_verdict_due,
@@ -95,7 +95,7 @@ pub type Node {
   }
 
   // Only a heartbeat ends the judging of a former partner, whatever else it does.
-  claim every method except [heartbeat, mend, dismiss_negative, trim, dismiss] {
+  claim every method except [heartbeat, mend, dismiss_negative, trim, dismiss, stop_judging] {
     every peer, before in old @neighbors {
       @neighbors.get(peer) is some(after) and stays_judged(before, after)
     }
@@ -462,6 +462,11 @@ pub fn Node.receive_rejection(edit self, from: Peer, topic: Topic, now: Duration
 
 // Takes the neighbor out of the topic's mesh, if it's there, and starts a full wait.
 fn Node.keep_out(edit self, peer: Peer, topic: Topic, now: Duration) {
+  claim changes_only_record(old @neighbors, @neighbors, peer)
+  claim leaves_mesh(old @neighbors, @neighbors, peer, topic)
+  claim changes_only_meshes(old @neighbors, @neighbors)
+  claim keeps_other_meshes(old @neighbors, @neighbors, topic)
+
   @meshes.remove(topic, position_of(@neighbors, peer))
   @neighbors[peer].keep_out(topic, now + @tuning.wait)
 }
