@@ -135,11 +135,13 @@ test "the seed decides ties, even when the links are fixed" {
   expect played(star, 7).journal != played(star, 8).journal
 }
 
-// Each is when, by whom, of whom and why.
-fn dismissals(history: History) -> List<(Duration, Int, Int, node.Reason)> {
+// When a node dismissed a peer, and why. Both go by their numbers.
+data Dismissed { at: Duration, node: Int, peer: Int, reason: node.Reason }
+
+fn dismissals(history: History) -> List<Dismissed> {
   history.journal.filter_map(entry => {
-    :dismissed(dismissal) = entry.decision else return none
-    (entry.at, Int(entry.node), Int(dismissal.peer), dismissal.reason)
+    :dismissed(one) = entry.decision else return none
+    Dismissed { at: entry.at, node: Int(entry.node), peer: Int(one.peer), reason: one.reason }
   })
 }
 
@@ -150,7 +152,7 @@ test "a lazy node takes a message, passes nothing on, and is dismissed" {
   history = chain_with("at 1s lazy b\nat 2s publish a news")
   expect delays(history.publications[0]) == [10ms, none]
   expect history.publications[0].audience[Peer(1)].role == :lazy
-  expect dismissals(history) == [(2.7s, 0, 1, node.Reason.missed_duties)]
+  expect dismissals(history) == [Dismissed { at: 2.7s, node: 0, peer: 1, reason: :missed_duties }]
 }
 
 test "a lazy node still sends its own messages" {
@@ -162,7 +164,7 @@ test "a slow node is dismissed only if its answer misses the deadline" {
 
   history = chain_with("at 1s slow b 481ms\nat 2s publish a news")
   expect delays(history.publications[0]) == [10ms, 511ms]
-  expect dismissals(history) == [(2.7s, 0, 1, node.Reason.missed_duties)]
+  expect dismissals(history) == [Dismissed { at: 2.7s, node: 0, peer: 1, reason: :missed_duties }]
 }
 
 test "a copy does a duty up to the deadline, and not after it" {
@@ -357,7 +359,8 @@ test "a slow node's delay doesn't add up, and it's still slow after reconnecting
 test "a faulty node's rubbish isn't delivered, and gets it dismissed" {
   history = chain_with("at 1s faulty b\nat 2s publish a news")
   expect delays(history.publications[0]) == [10ms, none]
-  expect dismissals(history) == [(2.4s, 2, 1, node.Reason.invalid_messages)]
+  expect dismissals(history)
+    == [Dismissed { at: 2.4s, node: 2, peer: 1, reason: :invalid_messages }]
 }
 
 test "a share of 0% does no harm" {
@@ -424,8 +427,8 @@ test "rubbish that comes first isn't passed on, and the real message still is" {
 test "a crowd replaces its bad members, and its honest ones get every message again" {
   bad = each("lazy n21..n30", "faulty n21..n30", "faulty n21..n30 50%", "slow n21..n30 2s")
   history = played("{crowd}\nat 5s {bad}\nrun 30s", each(1..4))
-  blamed = dismissals(history).filter(one => one.3 != :surplus)
-  expect blamed.size >= 10 and blamed.all(one => one.2 >= 20)
+  blamed = dismissals(history).filter(one => one.reason != :surplus)
+  expect blamed.size >= 10 and blamed.all(one => one.peer >= 20)
   for publication in history.publications.filter(one => one.at >= 20s) {
     expect publication.audience.all((_, one) => one.role != :honest or one.delay is not none)
   }
@@ -549,7 +552,7 @@ test "a former partner is told of its dismissal only if the link is up at that h
     at {back_at} reconnect all
     at 3.4s show bob
     """)
-  expect dismissals(history) == [(3s, 0, 1, node.Reason.invalid_messages)]
+  expect dismissals(history) == [Dismissed { at: 3s, node: 0, peer: 1, reason: :invalid_messages }]
   expect history.snapshots[0].neighbors[Peer(0)].waits_until.get(Topic(0)) == wait
 }
 
@@ -563,7 +566,7 @@ test "a former partner that's refused before the heartbeat is still dismissed" {
     run 9s
     """)
   expect history.journal.any(entry => entry.at == 2.52s and entry.decision is :refused(_, _, _))
-  expect dismissals(history) == [(3s, 0, 1, node.Reason.invalid_messages)]
+  expect dismissals(history) == [Dismissed { at: 3s, node: 0, peer: 1, reason: :invalid_messages }]
 }
 
 // With no meshes, every message has to be fetched. One that ann publishes by 2s is offered then,
@@ -774,7 +777,11 @@ test "a cut forgives just the duties on its link that aren't overdue, and only i
     {steps}
     """)
   expect dismissals(history)
-    == if is_dismissed { [(3s, 0, 1, node.Reason.missed_duties)] } else { [] }
+    == if is_dismissed {
+      [Dismissed { at: 3s, node: 0, peer: 1, reason: :missed_duties }]
+    } else {
+      []
+    }
 }
 
 test "a former partner is dismissed across a cut, and isn't told" {
@@ -785,7 +792,7 @@ test "a former partner is dismissed across a cut, and isn't told" {
     at 2.2s cut {each("ann bob", "bob ann")}
     at 3.4s show bob
     """)
-  expect dismissals(history) == [(3s, 0, 1, node.Reason.invalid_messages)]
+  expect dismissals(history) == [Dismissed { at: 3s, node: 0, peer: 1, reason: :invalid_messages }]
   expect history.snapshots[0].neighbors[Peer(0)].waits_until.is_empty()
 }
 
@@ -857,7 +864,7 @@ test "a former partner is told of its dismissal if the link is restored by that 
     at {back_at} restore ann bob
     at 3.4s show bob
     """)
-  expect dismissals(history) == [(3s, 0, 1, node.Reason.invalid_messages)]
+  expect dismissals(history) == [Dismissed { at: 3s, node: 0, peer: 1, reason: :invalid_messages }]
   expect history.snapshots[0].neighbors[Peer(0)].waits_until.get(Topic(0)) == wait
 }
 
@@ -935,13 +942,16 @@ type Mischief =
 // What befalls a node's links is none of its doing.
 fn Mischief.is_blameless(self) -> Bool { self is :honest | :cut | :brief_cut | :restore }
 
+// One step of a generated script's plot.
+data Twist { second: Second, culprit: Culprit, mischief: Mischief }
+
 // A test that calls this runs once with gossip off, and once with it on.
-fn mischief_script(plot: [(Second, Culprit, Mischief)]) -> Text {
+fn mischief_script(plot: [Twist], latency: Str = "0ms..250ms") -> Text {
   var text = """
     nodes n0..n9
     topic news all
     topic sport n2..n7
-    link all all 0ms..250ms pick 3
+    link all all {latency} pick 3
     set mesh-size 2
     set mesh-max 3
     set mesh-own 1
@@ -952,7 +962,8 @@ fn mischief_script(plot: [(Second, Culprit, Mischief)]) -> Text {
     at 0s publish n5 sport every 1s
     run 12s
     """
-  for (second, culprit, mischief) in plot {
+  for step in plot {
+    Twist { second, culprit, mischief } = step
     action = match mischief {
       :lazy | :faulty | :honest => "{mischief.name} n{culprit}"
       :half_lazy => "lazy n{culprit} 50%"
@@ -973,7 +984,7 @@ fn mischief_script(plot: [(Second, Culprit, Mischief)]) -> Text {
 }
 
 test "whatever peers do, no invitation goes to a negative score or comes during a wait" (
-  plot: List<(Second, Culprit, Mischief)>,
+  plot: List<Twist>,
   seed: u8,
 ) {
   var parted_at = Map<(Peer, Peer, Topic), Duration>()
@@ -992,7 +1003,7 @@ test "whatever peers do, no invitation goes to a negative score or comes during 
 }
 
 test "whatever peers do, each delivery earns one credit, and those who do their share lose none" (
-  plot: List<(Second, Culprit, Mischief)>,
+  plot: List<Twist>,
   seed: u8,
 ) {
   // Without fading, any penalty from the run is still there at its end.
@@ -1005,7 +1016,10 @@ test "whatever peers do, each delivery earns one credit, and those who do their 
     expect host.node.neighbors.values().sum(one => one.first_deliveries) == deliveries
 
     for peer, record in host.node.neighbors {
-      if plot.any(step => Peer(step.1) == peer and not step.2.is_blameless()) { continue }
+      if plot.any(step => Peer(step.culprit) == peer and not step.mischief.is_blameless()) {
+        continue
+      }
+
       expect record.reputation.invalid == 0 and record.reputation.missed == 0
     }
   }
@@ -1024,7 +1038,7 @@ data Setup {
   has_short_wait: Bool,
 }
 
-fn setup_script(setup: Setup, plot: [(Second, Culprit, Mischief)]) -> Text {
+fn setup_script(setup: Setup, plot: [Twist]) -> Text {
   (latency, deadline) = match setup.latency {
     :instant => ("0ms", 1us)
     :even => ("100ms", 200ms)
@@ -1032,7 +1046,7 @@ fn setup_script(setup: Setup, plot: [(Second, Culprit, Mischief)]) -> Text {
   }
 
   """
-    {mischief_script(plot).replace("0ms..250ms", latency)}
+    {mischief_script(plot, latency)}
     set deadline {deadline}
     set mesh-own {setup.own}
     set mesh-size {setup.own + setup.others}
@@ -1044,13 +1058,13 @@ fn setup_script(setup: Setup, plot: [(Second, Culprit, Mischief)]) -> Text {
 
 test "under any settings, a peer is only blamed for what the script had it do" (
   setup: Setup,
-  plot: List<(Second, Culprit, Mischief)>,
+  plot: List<Twist>,
   seed: u8,
 ) {
   network = finished("{setup_script(setup, plot)}\nset fade 0%", seed)
   for host in network.hosts {
     for peer, record in host.node.neighbors {
-      deeds = plot.filter(step => Peer(step.1) == peer).map(step => step.2)
+      deeds = plot.filter(step => Peer(step.culprit) == peer).map(step => step.mischief)
       if not deeds.any(deed => deed is :faulty | :half_faulty) {
         expect record.reputation.invalid == 0
       }
@@ -1063,14 +1077,14 @@ test "under any settings, a peer is only blamed for what the script had it do" (
 // No packet is ever on its way along an instant link when that goes down, so no answer is lost.
 test "on instant links, no disconnection gets a peer blamed that does its share" (
   setup: Setup,
-  plot: List<(Second, Culprit, Mischief)>,
+  plot: List<Twist>,
   seed: u8,
 ) {
   text = setup_script(Setup { ..setup, latency: :instant }, plot)
   network = finished("{text}\nset fade 0%", seed)
   culprits = plot
-    .filter(step => not step.2.is_blameless() and step.2 is not :flap | :leave)
-    .map(step => Peer(step.1))
+    .filter(step => not step.mischief.is_blameless() and step.mischief is not :flap | :leave)
+    .map(step => Peer(step.culprit))
   for host in network.hosts {
     for peer, record in host.node.neighbors {
       expect culprits.has(peer) or record.reputation.missed == 0
@@ -1089,7 +1103,7 @@ fn expect_mutual_meshes(text: Str, seed: Int) {
 }
 
 test "once the packets have landed, two nodes agree on whether they're partners" (
-  plot: List<(Second, Culprit, Mischief)>,
+  plot: List<Twist>,
   seed: u8,
   has_short_wait: Bool,
 ) {
@@ -1097,25 +1111,21 @@ test "once the packets have landed, two nodes agree on whether they're partners"
   expect_mutual_meshes("{mischief_script(plot)}\nset wait {wait}", seed)
 }
 
-test "under any settings, partnerships end up mutual" (
-  setup: Setup,
-  plot: List<(Second, Culprit, Mischief)>,
-  seed: u8,
-) {
+test "under any settings, partnerships end up mutual" (setup: Setup, plot: List<Twist>, seed: u8) {
   expect_mutual_meshes(setup_script(setup, plot), seed)
 }
 
 test "a rejection that's delayed past the wait doesn't leave a one-sided partnership" {
-  plot: List<(Second, Culprit, Mischief)> = [
-    (1, 2, :slow),
-    (2, 2, :half_lazy),
-    (1, 2, :flap),
-    (1, 1, :half_lazy),
-    (0, 3, :lazy),
-    (1, 4, :very_slow),
-    (1, 0, :very_slow),
-    (2, 2, :flap),
-    (1, 0, :flap),
+  plot = [
+    Twist { second: 1, culprit: 2, mischief: :slow },
+    Twist { second: 2, culprit: 2, mischief: :half_lazy },
+    Twist { second: 1, culprit: 2, mischief: :flap },
+    Twist { second: 1, culprit: 1, mischief: :half_lazy },
+    Twist { second: 0, culprit: 3, mischief: :lazy },
+    Twist { second: 1, culprit: 4, mischief: :very_slow },
+    Twist { second: 1, culprit: 0, mischief: :very_slow },
+    Twist { second: 2, culprit: 2, mischief: :flap },
+    Twist { second: 1, culprit: 0, mischief: :flap },
   ]
   expect_mutual_meshes(mischief_script(plot), 0)
 }
@@ -1152,7 +1162,7 @@ test "a copy leaves as soon as any behavior since its sending allows, and its du
 
 test "whatever peers do, packets on a link arrive in the order that they were sent" (
   setup: Setup,
-  plot: List<(Second, Culprit, Mischief)>,
+  plot: List<Twist>,
   seed: u8,
 ) {
   var network = started(setup_script(setup, plot), seed)
@@ -1203,7 +1213,7 @@ fn Outages.is_up(self, a: Peer, b: Peer) -> Bool {
 
 test "whatever peers do, both ends know whether a link is up, and no packet outlives a cut" (
   setup: Setup,
-  plot: List<(Second, Culprit, Mischief)>,
+  plot: List<Twist>,
   seed: u8,
 ) {
   var network = started(setup_script(setup, plot), seed)
@@ -1256,7 +1266,7 @@ fn Network.sent_after(self, order: Int) -> List<(Peer, Peer, Packet)> {
 
 test "whatever peers do, no offer or request goes to a negative score, and each is counted" (
   setup: Setup,
-  plot: List<(Second, Culprit, Mischief)>,
+  plot: List<Twist>,
   seed: u8,
 ) {
   var network = started(setup_script(setup, plot), seed)
@@ -1333,7 +1343,7 @@ test "among honest nodes, gossip reaches just those who are linked through subsc
   }
 
   history = played(text, seed)
-  expect dismissals(history).all(one => one.3 == :surplus)
+  expect dismissals(history).all(one => one.reason == :surplus)
   for peer, listener in history.publications[0].audience {
     expect (listener.delay is not none) == linked.has(Int(peer))
   }
