@@ -10,7 +10,6 @@ import ./script { Script }
 
 const timeline_rows = 20
 const bar_width = 40
-const fetched_column = 4  // Coverage only has it when gossip is on.
 
 pub fn write(script: Script, history: History, lists_invitations: Bool) -> Text {
   nodes = script.nodes.size.with_noun("node", "nodes")
@@ -33,30 +32,42 @@ fn section(title: Str, layout: Str, rows: [List<Text>]) -> Text {
   "{title}\n{unicode.format_table(rows, alignments)}"
 }
 
+// A column's name is its heading.
+table CoverageColumn | layout: Str {
+  topic              | "l"
+  receivers          | "l"
+  delivered          | "r"
+  coverage           | "r"
+  fetched            | "r"
+  median             | "r"
+  slowest            | "r"
+}
+
 fn coverage_table(script: Script, history: History) -> Text {
+  columns = CoverageColumn.all.filter(column => column != :fetched or script.tuning.has_gossip())
   tallies = coverage.by_topic_and_role(history.publications)
-  var rows: List<List<Text>> = [
-    ["topic", "receivers", "delivered", "coverage", "fetched", "median", "slowest"],
-  ]
+  var rows: List<List<Text>> = [columns.map(column => column.name)]
   for position in 0..script.topics.size {
     topic = Topic(position)
     for role in Role.all {
       tally = tallies.get((topic, role)) else continue
-      rows.push([
-        script.topic_name(topic),
-        role.name,
-        "{tally.delays.size}/{tally.expected}",
-        percentage(tally),
-        "{tally.fetched}",
-        tally.median_delay().map(seconds) else "-",
-        tally.delays.max().map(seconds) else "-",
-      ])
+      rows.push(columns.map(column => coverage_cell(column, script.topic_name(topic), role, tally)))
     }
   }
 
-  if script.tuning.has_gossip() { return section("Coverage", "llrrrrr", rows) }
-  for edit row in rows { _ = row.remove(fetched_column) }
-  section("Coverage", "llrrrr", rows)
+  section("Coverage", columns.map(column => column.layout).join(""), rows)
+}
+
+fn coverage_cell(column: CoverageColumn, topic_name: Str, role: Role, tally: Tally) -> Text {
+  match column {
+    :topic => topic_name
+    :receivers => role.name
+    :delivered => "{tally.delays.size}/{tally.expected}"
+    :coverage => percentage(tally)
+    :fetched => "{tally.fetched}"
+    :median => tally.median_delay().map(seconds) else "-"
+    :slowest => tally.delays.max().map(seconds) else "-"
+  }
 }
 
 fn gossip_totals(history: History) -> Text {
