@@ -1,6 +1,7 @@
 #!/bin/sh
 # Runs a minute of 10,000 nodes with gossip on, which has to take less than a minute.
 set -eu
+. "$(dirname "$0")/helpers.sh"
 
 timeout 60 "$PROGRAM" > out <<'END'
 nodes n1..n10000
@@ -14,7 +15,4 @@ END
 grep -qx '10,000 nodes, 117 messages, 60s' out
 grep -qE '^news +honest +1169883/1169883 +100.0% +[1-9]' out
 grep -qE '^Gossip: 9,[0-9]{3},[0-9]{3} offers, ' out
-if grep -E 'missed duties|invalid messages' out; then
-  echo "an honest node was blamed"
-  exit 1
-fi
+expect_nobody_blamed

@@ -1,6 +1,7 @@
 #!/bin/sh
 # Tests the output and exit codes of the built program, $PROGRAM. It runs in an empty folder.
 set -eu
+. "$(dirname "$0")/helpers.sh"
 examples=$(dirname "$0")/../examples
 
 # Runs a command, saves what it prints in the files out and err, and checks its exit code.
@@ -24,10 +25,7 @@ expect_line out '^ 40s +100.0%'
 expect_line out ' lazy[0-9]+ +news +missed duties'
 expect_line out ' slow[0-9]+ +news +missed duties'
 expect_line out ' bad[0-9]+ +news +invalid messages'
-if grep -E ' good[0-9]+ +news +(missed|invalid)' out; then
-  echo "an honest node was blamed"
-  exit 1
-fi
+expect_unblamed 'good[0-9]+'
 
 expect_exit 0 "$PROGRAM" --invitations "$examples/reconnect.mesh"
 expect_line out '^bob +-2.58 .* out of news until 16.666s$'

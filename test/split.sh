@@ -2,6 +2,7 @@
 # Splits 4,000 nodes in two with packets on their way, and heals them. Then cuts and restores the
 # 60,000 links of a hub, which takes a second or two unless each step goes through all of them.
 set -eu
+. "$(dirname "$0")/helpers.sh"
 
 timeout 60 "$PROGRAM" > out <<'END'
 nodes west1..west2000,east1..east2000
@@ -15,10 +16,7 @@ run 15s
 END
 
 grep -qE '^news +honest +83979/83979 +100.0% ' out
-if grep -E 'missed duties|invalid messages' out; then
-  echo "an honest node was blamed"
-  exit 1
-fi
+expect_nobody_blamed
 
 {
   cat <<'END'

@@ -1,6 +1,7 @@
 #!/bin/sh
 # Runs 5,000 nodes through the built program. A fifth of them turn bad, and the rest recover.
 set -eu
+. "$(dirname "$0")/helpers.sh"
 
 "$PROGRAM" > out <<'END'
 nodes good1..good4000,lazy1..lazy500,bad1..bad500
@@ -14,10 +15,7 @@ END
 
 grep -qx '5,000 nodes, 77 messages, 40s' out
 grep -qE '^ 40s +100.0%' out
-if grep -E ' good[0-9]+ +news +(missed|invalid)' out; then
-  echo "an honest node was blamed"
-  exit 1
-fi
+expect_unblamed 'good[0-9]+'
 
 # The table has a row for each dismissal that its title counts.
 for reason in 'invalid messages' 'missed duties' overcrowding; do
