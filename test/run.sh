@@ -32,7 +32,15 @@ expect_line out '^bob +-2.58 .* out of news until 16.666s$'
 expect_line out '^17.353s +cat +refused +bob +news +negative score$'
 expect_line out '^ 30s +100.0%'
 
-# README.md shows these.
+# Prints README.md's indented block that begins with a match for the pattern.
+readme_block() {
+  sed -n "/^    $1/,/^[^ ]/p" "$examples/../README.md" | sed '$d; s/^    //'
+}
+
+# README.md shows its first example whole, and parts of the others.
+expect_exit 0 "$PROGRAM" "$examples/lazy.mesh"
+printf '%s\n' "$(readme_block "# ann's messages")" | diff - "$examples/lazy.mesh"
+printf '%s\n' "$(readme_block '3 nodes, ')" | diff - out
 expect_exit 0 "$PROGRAM" "$examples/hub.mesh"
 expect_line out '^news +honest +100/100 +100.0% +40 +0.020s +0.060s$'
 expect_line out '^Gossip: 240 offers, 40 requests$'
