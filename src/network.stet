@@ -1,4 +1,5 @@
-// Runs a script: it carries packets between the nodes, and gives each its heartbeats.
+// Runs a script: it carries packets between the nodes, and gives each its heartbeats. This file
+// hands each event to the part that deals with it.
 part network/fetching, network/messages, network/outages, network/sending, network/terms
 
 import random
@@ -69,7 +70,6 @@ fn Network.new(script: Script, seed: Int, warn: fn(Int)) -> Network {
   }
 
   var network = Network { script, hosts, rng, queue: EventQueue(script.steps.size) }
-
   for index, step in script.steps { network.queue.schedule(step.at, :step(index)) }
   for number in 0..script.nodes.size {
     peer = Peer(number)
@@ -108,7 +108,7 @@ fn Network.take_step(edit self, index: Int, step: Step) {
   claim step.action is :cut(_) | :restore(_) or identical(@cuts, old @cuts)
 
   // None of these steps erases a penalty or shortens a wait, at either end of a link, and no node
-  // escapes a duty by its own leaving.
+  // escapes a duty by its own leaving. Only a cut's ends and the nodes that disconnect may forgive.
   claim if step.action is :cut(far_ends) {
     keeps_records(old @hosts, @hosts, @now, step.nodes + far_ends.keys())
   }
@@ -166,6 +166,10 @@ fn Network.beat(edit self, peer: Peer) {
     }
 
     @note(peer, :dismissed(dismissal))
+    prove every one in upkeep.dismissals[..index + 1] {
+      is_noted(@history.journal, @now, peer, one)
+    }
+
     if @is_up(peer, dismissal.peer) { @send(peer, dismissal.peer, :rejection(dismissal.topic)) }
   }
 

@@ -36,7 +36,9 @@ fn Network.disconnect(edit self, peer: Peer) {
     proof still_keeps_records(old @hosts, before, @hosts, @now, [])
   }
 
+  spec down = @hosts
   @host(peer).node.forgive_all(@now)
+  proof still_keeps_records(old @hosts, down, @hosts, @now, [peer])
 }
 
 fn Network.reconnect(edit self, peer: Peer) {
