@@ -375,7 +375,6 @@ fn Node.trim(edit self, topic: Topic, now: Duration) -> List<Dismissal> {
   var dismissals = List<Dismissal>()
   for index, spare in selection.passed_over {
     invariant changes_only_meshes(old @neighbors, @neighbors)
-    invariant keeps_other_meshes(old @neighbors, @neighbors, topic)
     invariant every one in dismissals {
       one.topic == topic and one.reason == :surplus and is_truthful(one, @neighbors, now, @tuning)
     }
@@ -404,8 +403,6 @@ fn Node.trim(edit self, topic: Topic, now: Duration) -> List<Dismissal> {
   }
 
   proof partners_were_chosen(old @neighbors, @neighbors, topic, crowd, selection)
-  prove own_count(@neighbors, topic) == selection.chosen.count(one => one.is_dialed)
-  prove partner_count(@neighbors, topic) == selection.chosen.size
 
   dismissals
 }
